@@ -1,0 +1,70 @@
+// The floor of a house, and the single steps that can be taken on it.
+import ./things { Thing }
+
+// Every house is laid out on the same grid, whose tiles are numbered in reading order.
+pub const max_columns = 6
+pub const max_rows = 4
+pub const tile_count = max_columns * max_rows
+
+pub type Tile = Int where 0 <= it < tile_count
+
+pub fn tile_at(column: Int, row: Int) -> Tile? {
+  if 0 <= column < max_columns and 0 <= row < max_rows { row * max_columns + column } else { none }
+}
+
+pub fn column_of(tile: Tile) -> Int { tile % max_columns }
+pub fn row_of(tile: Tile) -> Int { tile / max_columns }
+
+// When several routes are equally short, the first of these directions wins.
+pub type Direction = up | right | down | left
+
+fn neighbor(tile: Tile, direction: Direction) -> Tile? {
+  (column, row) = (column_of(tile), row_of(tile))
+  match direction {
+    :up => tile_at(column, row - 1)
+    :right => tile_at(column + 1, row)
+    :down => tile_at(column, row + 1)
+    :left => tile_at(column - 1, row)
+  }
+}
+
+pub type Room = hall | lounge | kitchen | bedroom | washroom
+pub type Furniture = armchair | bed | plant | stove | dining_table | tub
+pub type Ground = clear | puddle | furnished(Furniture) | outdoors
+pub type Edge = open | wall | flap
+
+// A square has two of its edges. The other two belong to the squares above it and to its left.
+pub data Square {
+  room: Room = :hall,
+  ground: Ground = :outdoors,
+  right: Edge = :open,
+  below: Edge = :open,
+}
+
+pub data House { columns: Int, rows: Int, squares: [Square; tile_count], doormat: Tile }
+
+// Where one step takes the walker, or none if the way is blocked.
+pub fn House.step(self, walker: Thing, from: Tile, direction: Direction) -> Tile? {
+  // Nothing jumps, cuts a corner or wraps around the edge of the grid.
+  claim if result is some(to) {
+    (column_of(to) - column_of(from)).abs() + (row_of(to) - row_of(from)).abs() == 1
+  }
+
+  to = try neighbor(from, direction)
+  edge = match direction {
+    :up => @squares[to].below
+    :right => @squares[from].right
+    :down => @squares[from].below
+    :left => @squares[to].right
+  }
+
+  if can_cross(walker, edge) and can_enter(walker, @squares[to].ground) { to } else { none }
+}
+
+fn can_cross(walker: Thing, edge: Edge) -> Bool {
+  edge == :open or (edge == :flap and walker.fits_flaps)
+}
+
+fn can_enter(walker: Thing, ground: Ground) -> Bool {
+  ground == :clear or (ground == :puddle and walker.wades)
+}
