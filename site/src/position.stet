@@ -1,0 +1,136 @@
+// A moment in the game, and the move that leads to the next one.
+import ./chart { Arrow, Chart }
+import ./chase { place_after_step, step_all }
+import ./house { House }
+import ./places { Places }
+import ./routes { Routes }
+import ./things { Thing }
+
+pub type Position { pub readonly chart: Chart, pub readonly places: Places }
+  claim only_holds_meals(@chart, @places)
+
+// A thing is only ever inside something that the chart lets eat it.
+spec fn only_holds_meals(chart: Chart, places: Places) -> Bool {
+  every thing: Thing {
+    if places.holder(thing) is some(holder) { chart.lets_eat(holder, thing) }
+  }
+}
+
+// A game begins with everything on the floor.
+pub fn Position.new(chart: Chart, places: Places) -> Position {
+  require Thing.all.all(thing => places.holder(thing) is none)
+
+  Position { chart, places }
+}
+
+// It doesn't count if the homework is inside something. The teacher won't accept a dog.
+pub fn Position.is_won(self, home: House) -> Bool { @places.floor_tile(:homework) == home.doormat }
+
+// One move: an arrow turns around, whatever it held in pops out, everything steps, and then eats.
+pub fn Position.after(self, routes: Routes, link: Size) -> Position {
+  require link < @chart.arrows.size
+  spec arrow = @chart.arrows[link]
+  spec freed = pop_out(@places, arrow)
+
+  // Exactly one arrow is reversed.
+  claim result.chart.arrows == @chart.arrows.with_item_at(link, arrow.reversed())
+
+  // Nothing leaves the house, and nothing new appears.
+  claim every thing: Thing {
+    (result.places.get(thing) is none) == (@places.get(thing) is none)
+  }
+
+  // A swallowed thing stays inside its eater, unless theirs is the arrow that turned back.
+  claim every meal: Thing {
+    if @places.holder(meal) is some(eater) {
+      (result.places.holder(meal) == eater) == (arrow != Arrow { eater, meal })
+    }
+  }
+
+  // Whatever ends up on the floor has taken its step, going by the new chart.
+  claim every thing: Thing {
+    if result.places.holder(thing) is none {
+      result.places.get(thing) == place_after_step(routes, result.chart, freed, thing)
+    }
+  }
+
+  var chart = copy @chart
+  chart.reverse(link)
+  before = pop_out(@places, @chart.arrows[link])
+  Position { chart, places: feed_all(chart, before, step_all(routes, chart, before)) }
+}
+
+// If the arrow's meal is inside its eater, it lands on the floor there, however deep the eater is.
+pub fn pop_out(places: Places, arrow: Arrow) -> Places {
+  claim every thing: Thing {
+    if thing == arrow.meal and places.holder(thing) == arrow.eater {
+      result.floor_tile(thing) is some(tile) and places.tile_under(thing) == tile
+    } else {
+      result.get(thing) == places.get(thing)
+    }
+  }
+
+  var next = copy places
+  if places.holder(arrow.meal) == arrow.eater and places.tile_under(arrow.meal) is some(tile) {
+    next.put_on_floor(arrow.meal, tile)
+  }
+
+  next
+}
+
+// Two things on the floor meet if they're on one tile, or ran head-on into each other's tiles.
+fn have_met(before: Places, now: Places, one: Thing, other: Thing) -> Bool {
+  here = now.floor_tile(one) else return false
+  there = now.floor_tile(other) else return false
+  here == there or (before.floor_tile(one) == there and before.floor_tile(other) == here)
+}
+
+// Each thing is where it stepped, unless it was swallowed by something that met it and may eat it.
+spec fn is_fairly_fed(chart: Chart, before: Places, stepped: Places, fed: Places) -> Bool {
+  every meal: Thing {
+    fed.get(meal) == stepped.get(meal)
+      or (fed.holder(meal) is some(eater)
+        and chart.lets_eat(eater, meal)
+        and have_met(before, stepped, eater, meal))
+  }
+}
+
+// The eater has left no meal on the floor that it met.
+spec fn has_finished(chart: Chart, before: Places, fed: Places, eater: Thing) -> Bool {
+  every meal: Thing {
+    not (chart.lets_eat(eater, meal) and have_met(before, fed, eater, meal))
+  }
+}
+
+// Things eat in pecking order, and one that has been swallowed misses its turn.
+fn feed_all(chart: Chart, before: Places, stepped: Places) -> Places {
+  claim is_fairly_fed(chart, before, stepped, result)
+  claim every eater: Thing { has_finished(chart, before, result, eater) }
+
+  var fed = copy stepped
+  for at, eater in Thing.all {
+    invariant is_fairly_fed(chart, before, stepped, fed)
+    invariant every earlier: Thing {
+      if Int(earlier) < at { has_finished(chart, before, fed, earlier) }
+    }
+
+    feed(chart, before, edit fed, eater)
+  }
+
+  fed
+}
+
+fn feed(chart: Chart, before: Places, edit fed: Places, eater: Thing) {
+  claim is_fairly_fed(chart, before, old fed, fed) and has_finished(chart, before, fed, eater)
+
+  for at, arrow in chart.arrows {
+    invariant is_fairly_fed(chart, before, old fed, fed)
+    invariant every done in chart.arrows[..at] {
+      not (done.eater == eater and have_met(before, fed, eater, done.meal))
+    }
+
+    if arrow.eater == eater and have_met(before, fed, eater, arrow.meal) {
+      fed.swallow(eater, arrow.meal)
+    }
+  }
+}
