@@ -25,8 +25,8 @@ pub fn Places.new() -> Places { Places { by_thing: Map(), eaters: proof_only([])
 // This is none for a thing that isn't in this house.
 pub fn Places.get(self, thing: Thing) -> Place? { @by_thing.get(thing) }
 
-// Everything in the house, in pecking order.
-pub fn Places.things(self) -> List<Thing> { Thing.all.filter(thing => @by_thing.has(thing)) }
+// Everything in the house, in the order that it was put there.
+pub fn Places.things(self) -> List<Thing> { @by_thing.keys() }
 
 pub fn Places.floor_tile(self, thing: Thing) -> Tile? {
   if @get(thing) is some(:floor(tile)) { tile } else { none }

@@ -25,7 +25,7 @@ test "a thing that's put back on the floor keeps what it has swallowed" {
   expect places.tile_under(:homework) == 4
 }
 
-test "only the things in this house are listed, in pecking order" {
-  expect nested().things() == [:homework, :dog, :vacuum]
+test "only the things in this house are listed, in the order that they came" {
+  expect nested().things() == [:vacuum, :homework, :dog]
   expect nested().tile_under(:cat) is none
 }

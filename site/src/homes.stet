@@ -1,0 +1,70 @@
+// The houses that the levels are set in. blueprint.stet explains the marks.
+import ./blueprint { build }
+
+pub const cottage = build("""
+  +--+--+--+--+--+
+  |lA l. h. hD hP|
+  +  +  +  +  +  +
+  |l. l. h. h. h.|
+  +  +  +  +  +  +
+  |l. l. h. h. h.|
+  +--+--+--+--+--+
+  """)
+
+pub const flat = build("""
+  +--+--+--+--+--+
+  |kS k.|h. hD h.|
+  +  +  +  +  +  +
+  |k. k. h. h. h.|
+  +  +  +  +--+  +
+  |k. kT|l. l. l.|
+  +--+--+--+--+--+
+  """)
+
+pub const bungalow = build("""
+  +--+--+--+--+--+
+  |b. b. hD k. k.|
+  +  +  +  +  +  +
+  |bB b.|h.|k. kS|
+  +--+  +  +  +--+
+  |l. l. l. l. l.|
+  +  +  +  +  +  +
+  |lP l. lA l. l.|
+  +--+--+--+--+--+
+  """)
+
+pub const cat_house = build("""
+  +--+--+--+--+--+
+  |h. hD:k. k. kS|
+  +  +  +  +  +  +
+  |h. hP|k. kT k.|
+  +  +--+--+--+  +
+  |l. l. l.:b. b.|
+  +  +  +  +  +  +
+  |lA l. l. b. bB|
+  +--+--+--+--+--+
+  """)
+
+pub const flooded_house = build("""
+  +--+--+--+--+--+
+  |wW w. w~ hD h.|
+  +  +  +  +  +  +
+  |w. w. w~|h. h.|
+  +  +--+  +  +  +
+  |b. b. l. l~ l~|
+  +  +  +  +  +  +
+  |bB b.|l. l. lA|
+  +--+--+--+--+--+
+  """)
+
+pub const manor = build("""
+  +--+--+--+--+--+--+
+  |bB b.|h. hD k. kS|
+  +  +  +  +  +  +  +
+  |b. b.:h. h.|k. k.|
+  +  +--+--+  +  +  +
+  |w. w~ l. l~ k. kT|
+  +  +  +  +  +  +  +
+  |wW w.|lA l.:k. k.|
+  +--+--+--+--+--+--+
+  """)

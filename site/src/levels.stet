@@ -1,0 +1,140 @@
+// Three school weeks of puzzles. The tests check each par with the solver.
+import ./homes
+import ./house { House }
+import ./position { Position }
+import ./setup { read_chart, read_places }
+
+// `par` is the fewest reversals that win.
+pub data Level { title: Text, tip: Text, home: House, start: Position, par: Size }
+
+// The chart seats things clockwise, in the order that `places` gives them.
+fn start(places: Str, more_arrows: [Str]) -> Position {
+  usual_arrows: List<Str> = ["dog > homework", "vacuum > sock"]
+  Position(read_chart((usual_arrows + more_arrows).join(",")), read_places(places))
+}
+
+pub const term: List<Level> = [
+  Level {
+    title: "The usual excuse",
+    tip: "The dog is sitting on the doormat. Turn its arrow around, and the homework will go after it. Then use the other arrow to pass the time.",
+    home: homes.cottage,
+    start: start("homework b2, dog d1, sock d3, vacuum a3", []),
+    par: 3,
+  },
+  Level {
+    title: "Moving target",
+    tip: "Homework has no interest in doors. It only crosses the mat if that's on the way to dinner.",
+    home: homes.flat,
+    start: start("homework a2, dog e1, vacuum c1, sock e2", ["vacuum > dog"]),
+    par: 4,
+  },
+  Level {
+    title: "Doggy bag",
+    tip: "Being eaten is just another way to travel. Turn the arrow back, and the passenger pops out.",
+    home: homes.cottage,
+    start: start("homework d3, dog c3, vacuum b1, sock c1", ["vacuum > dog"]),
+    par: 4,
+  },
+  Level {
+    title: "Second helpings",
+    tip: "With two meals on the menu, a thing goes for whichever is fewer steps away.",
+    home: homes.cottage,
+    start: start("dog b1, homework b3, vacuum d2, sock c1", ["vacuum > homework"]),
+    par: 4,
+  },
+  Level {
+    title: "Turducken",
+    tip: "An eater can be eaten, lunch and all. Its lunch can still pop straight out onto the floor.",
+    home: homes.flat,
+    start: start("homework a3, dog e3, sandwich e1, sock b1, vacuum c1", [
+      "dog > sandwich", "vacuum > homework",
+    ]),
+    par: 5,
+  },
+  Level {
+    title: "Enter the cat",
+    tip: "It's a long walk from the far corner, and the cat has taken an interest in long division.",
+    home: homes.bungalow,
+    start: start("homework e4, dog c2, vacuum b4, sock d4, cat a1", [
+      "dog > vacuum", "cat > homework",
+    ]),
+    par: 5,
+  },
+  Level {
+    title: "Who left the bath on?",
+    tip: "Homework won't step in a puddle, and nor will the vacuum. Dogs and socks don't mind a bit.",
+    home: homes.flooded_house,
+    start: start("homework b2, dog a2, vacuum d2, sock c3", ["vacuum > dog"]),
+    par: 5,
+  },
+  Level {
+    title: "In a flap",
+    tip: "Small things slip through cat flaps. The dog and the vacuum are too big, and ignore what they can't reach.",
+    home: homes.cat_house,
+    start: start("homework a3, dog a2, vacuum a1, sock c1", ["vacuum > dog"]),
+    par: 5,
+  },
+  Level {
+    title: "The duck ferry",
+    tip: "The rubber duck is waterproof, and roomier than it looks. You may have to change boats.",
+    home: homes.flooded_house,
+    start: start("homework b1, dog c3, vacuum e1, sock b4, duck a2", [
+      "duck > homework", "vacuum > dog",
+    ]),
+    par: 6,
+  },
+  Level {
+    title: "Pass the parcel",
+    tip: "Everybody wants a turn with the homework. Only some of them are going your way.",
+    home: homes.bungalow,
+    start: start("homework d3, dog b3, vacuum e4, sock b1, cat c3", [
+      "dog > vacuum", "cat > homework",
+    ]),
+    par: 6,
+  },
+  Level {
+    title: "Grandpa is peckish",
+    tip: "He has lost his glasses, and one flat white thing is much like another.",
+    home: homes.bungalow,
+    start: start("homework e3, dog b2, sock a3, vacuum c2, sandwich b1, grandpa d2", [
+      "grandpa > homework", "vacuum > sandwich", "dog > sock",
+    ]),
+    par: 7,
+  },
+  Level {
+    title: "Special delivery",
+    tip: "A big thing fits through a cat flap perfectly well, as long as it's inside a small one.",
+    home: homes.cat_house,
+    start: start("homework b3, dog a3, vacuum c1, sock c3, cat a2", [
+      "cat > homework", "cat > sock",
+    ]),
+    par: 7,
+  },
+  Level {
+    title: "The long way round",
+    tip: "A bigger house, with flaps and puddles. Everyone has their own idea of the shortest way.",
+    home: homes.manor,
+    start: start("homework e4, dog e2, sock b2, vacuum a2, cat f4", [
+      "cat > homework", "dog > sock",
+    ]),
+    par: 7,
+  },
+  Level {
+    title: "Packed lunch",
+    tip: "It's one long food chain. Pull on the far end, and see what moves.",
+    home: homes.cat_house,
+    start: start("homework a3, dog a2, cat d3, sock c4, vacuum c1, sandwich a1", [
+      "cat > dog", "cat > sock", "vacuum > sandwich",
+    ]),
+    par: 8,
+  },
+  Level {
+    title: "The final exam",
+    tip: "The door is only three tiles away. How hard can it be?",
+    home: homes.manor,
+    start: start("homework c3, dog b1, grandpa d2, duck b4, sock e2, vacuum c2", [
+      "grandpa > dog", "vacuum > homework", "grandpa > duck",
+    ]),
+    par: 9,
+  },
+]

@@ -1,0 +1,30 @@
+import ./house { row_of }
+import ./routes { Routes }
+import ./solver { solve }
+
+test "each level can be won, and its par is the fewest reversals" {
+  set_time_limit(120s)
+  level = term[each(0..term.size)]
+  expect solve(Routes(level.home), level.start, 20_000) is :wins_by(links)
+    and links.size == level.par
+}
+
+test "at first the dog eats homework, the vacuum eats socks, and the homework eats nothing" {
+  chart = term[each(0..term.size)].start.chart
+  expect chart.lets_eat(:dog, :homework) and chart.lets_eat(:vacuum, :sock)
+  expect chart.arrows.all(arrow => arrow.eater != :homework)
+}
+
+test "everything in the chart starts on a dry, clear tile of its own" {
+  level = term[each(0..term.size)]
+  places = level.start.places
+  charted = Set.of(level.start.chart.arrows.flat_map(arrow => [arrow.eater, arrow.meal]))
+  expect charted == Set.of(places.things())
+
+  tiles = places.things().filter_map(thing => places.floor_tile(thing))
+  expect Set.of(tiles).size == charted.size
+  expect tiles.all(tile => level.home.squares[tile].ground == :clear)
+}
+
+// The front door is drawn in the top wall.
+expect term.all(level => row_of(level.home.doormat) == 0)
