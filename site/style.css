@@ -12,10 +12,18 @@
   /* The drawings keep their colors in the dark, as a lit doll's house would. */
   --ink: #35263b;
   --red-pen: #c8302a;
+  --button-edge: light-dark(#35263b, #8d7c96);
 }
 
-body {
+html {
   background:
     radial-gradient(light-dark(#35263b14, #ffffff0d) 1.5px, transparent 2px) 0 0 / 26px 26px,
     light-dark(#fcf2dc, #241d2b);
+}
+
+/* Buttons have the same inked outline as the drawings. */
+button:not(.ghost, .plain, .link) {
+  border: 2px solid var(--button-edge);
+  box-shadow: 0 2px 0 var(--button-edge);
+  font-weight: 700;
 }

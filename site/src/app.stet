@@ -1,10 +1,37 @@
-import ./levels { term }
-import ./routes { Routes }
+import widgets/tooltips
+
+import ./chalkboard { Chalkboard }
+import ./controls { Controls }
+import ./game
+import ./sprites { Portrait }
 import ./stage { Stage }
 
 view Page() {
-  <main class="flow">
-    <h1>"The Homework Bites Back"</h1>
-    <Stage routes={Routes(term[0].home)} position={term[0].start}/>
-  </main>
+  <div class="page">
+    <Masthead/>
+    <main>
+      <div class="scene">
+        <hgroup>
+          <h2>{game.level.title}</h2>
+          <p>{game.level.tip}</p>
+        </hgroup>
+        <Stage routes={game.ways} position={game.current.position}/>
+      </div>
+      <div class="desk">
+        <Chalkboard/>
+        <Controls/>
+      </div>
+    </main>
+    <tooltips.Tooltips/>
+  </div>
+}
+
+view Masthead() {
+  <header>
+    <Portrait thing={:homework} mood={:hungry}/>
+    <hgroup>
+      <h1>"The Homework " <em>"Bites Back"</em></h1>
+      <p>"Reverse who eats whom, and get the homework to the front door."</p>
+    </hgroup>
+  </header>
 }

@@ -13,6 +13,17 @@ pub fn polar(distance: F64, turns: F64) -> Point {
 
 pub fn Point.plus(self, other: Point) -> Point { Point { x: @x + other.x, y: @y + other.y } }
 
+// The point that's this fraction of the way to the other.
+pub fn Point.toward(self, other: Point, fraction: F64) -> Point {
+  Point { x: @x + (other.x - @x) * fraction, y: @y + (other.y - @y) * fraction }
+}
+
+pub fn Point.distance_to(self, other: Point) -> F64 { (other.x - @x).hypot(other.y - @y) }
+
+pub fn Point.degrees_to(self, other: Point) -> F64 {
+  (other.y - @y).atan2(other.x - @x) * 360.0 / tau
+}
+
 // Both coordinates, as a path or a transform takes them.
 pub fn Point.svg(self) -> Text { "{@x.to_fixed(1)} {@y.to_fixed(1)}" }
 

@@ -1,0 +1,80 @@
+// The chart of who eats whom, drawn in chalk. Its arrows are the game's controls.
+import ./chart { Arrow }
+import ./game
+import ./geometry { Point }
+import ./sprites { Sprite, color_of }
+import ./things { Thing }
+
+const seat_radius = 31.0
+
+// The seats run clockwise around the board.
+table seats_for(count: Size) -> List<(Int, Int)> {
+  0..=4 => [(95, 58), (345, 58), (345, 232), (95, 232)]
+  5     => [(48, 112), (220, 38), (392, 112), (325, 252), (115, 252)]
+  else  => [(134, 36), (306, 36), (402, 145), (306, 254), (134, 254), (38, 145)]
+}
+
+fn seat_of(cast: [Thing], thing: Thing) -> Point {
+  (x, y) = seats_for(cast.size)[cast.find(thing) else panic("the thing isn't in this house")]
+  Point { x: F64(x), y: F64(y) }
+}
+
+pub view Chalkboard() {
+  live cast = game.current.position.places.things()
+
+  <section class="chalkboard">
+    <h2>"Who eats whom"</h2>
+    <svg viewBox="0 0 440 290" role="group" aria-label="The food chain" key={game.level.title}>
+      for thing in @cast {
+        <g
+          class="seat"
+          data-thing={thing.name}
+          transform="translate({seat_of(@cast, thing).svg()})"
+        >
+          <title>{thing.title}</title>
+          <circle r={seat_radius} fill="#fffaf0" stroke={color_of(thing)} stroke-width="4"/>
+          <g transform="scale(0.58)"><Sprite thing={thing}/></g>
+        </g>
+      }
+      for link, arrow in game.current.position.chart.arrows key link {
+        <ChalkArrow link={link} arrow={arrow} cast={@cast}/>
+      }
+    </svg>
+    <p>"Pick an arrow to turn it around."</p>
+  </section>
+}
+
+// An arrow is laid out in pecking order and then flipped by a class, so that it swings as it turns.
+view ChalkArrow(link: Size, arrow: Arrow, cast: [Thing]) {
+  live is_flipped = Int(arrow.eater) > Int(arrow.meal)
+  live unflipped = if @is_flipped { arrow.reversed() } else { arrow }
+  live tail = seat_of(cast, @unflipped.eater)
+  live head = seat_of(cast, @unflipped.meal)
+  live reach = @tail.distance_to(@head) / 2.0 - seat_radius - 5.0
+  live is_horizontal = (@head.x - @tail.x).abs() > (@head.y - @tail.y).abs()
+  live beside = if @is_horizontal { Point { x: 0.0, y: -27.0 } } else { Point { x: 27.0, y: 0.0 } }
+
+  <g
+    class="arrow"
+    data-number={link + 1}
+    role="button"
+    tabindex="0"
+    aria-label="Reverse: {arrow.eater.title} eats {arrow.meal.title}"
+    aria-disabled={game.is_won}
+    transform="translate({@tail.toward(@head, 0.5).svg()})"
+    on.click={game.reverse_link(link)}
+    on.keydown.enter={game.reverse_link(link)}
+    on.keydown.space.prevent={game.reverse_link(link)}
+  >
+    <g transform="rotate({@tail.degrees_to(@head)})">
+      <rect class="target" x={-@reach} y="-28" width={@reach * 2.0} height="56" rx="28"/>
+      <g class="needle" class.flipped={@is_flipped}>
+        <path d="M{3.0 - @reach} 0H{@reach - 8.0}"/>
+        <path class="head" d="M{@reach - 2.0} 0l-15-9v18z"/>
+      </g>
+    </g>
+    <circle class="pivot" r="18"/>
+    <text y="4">"eats"</text>
+    <text class="numeral" y="5" transform="translate({@beside.svg()})">"{link + 1}"</text>
+  </g>
+}

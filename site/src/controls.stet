@@ -1,0 +1,34 @@
+// The count of reversals, and the buttons that take them back.
+import icons { Icon }
+
+import ./game
+
+pub view Controls() {
+  <div class="controls">
+    <p class="tally" class.over={game.current.reversals > game.level.par}>
+      <strong>{game.current.reversals.with_noun("reversal", "reversals")}</strong>
+      <small>"Par is {game.level.par}"</small>
+    </p>
+    <button disabled={not game.can_undo} on.click={game.undo_step()}>
+      <Icon name={icons.undo_2}/>"Undo"
+    </button>
+    <button
+      class="icon"
+      aria-label="Redo"
+      data-tip="Redo"
+      disabled={not game.can_redo}
+      on.click={game.redo_step()}
+    >
+      <Icon name={icons.redo_2}/>
+    </button>
+    <button
+      class="icon"
+      aria-label="Start over"
+      data-tip="Start over"
+      disabled={game.current.reversals == 0}
+      on.click={game.start_over()}
+    >
+      <Icon name={icons.rotate_ccw}/>
+    </button>
+  </div>
+}

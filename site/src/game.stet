@@ -1,0 +1,31 @@
+// The game that's being played.
+import extra/undo
+
+import ./attempt { Attempt }
+import ./levels { term }
+import ./routes { Routes }
+
+pub var level = term[0]
+pub var current = Attempt(@level.start)
+var history = undo.History<Attempt>.new()
+
+pub live ways = Routes(@level.home)
+pub live is_won = @current.position.is_won(@level.home)
+pub live can_undo = @history.can_undo()
+pub live can_redo = @history.can_redo()
+
+pub fn reverse_link(link: Size) {
+  next = @current.after(@ways, link) else return
+  @history.record(@current)
+  @current = next
+}
+
+// Starting over is a step like any other, so Undo takes it back.
+pub fn start_over() {
+  if @current.reversals == 0 { return }
+  @history.record(@current)
+  @current = Attempt(@level.start)
+}
+
+pub fn undo_step() { @history.undo(edit @current) }
+pub fn redo_step() { @history.redo(edit @current) }

@@ -1,0 +1,28 @@
+// Steps and questions that the page tests share.
+import test_tabs { BrowserTab, css, wait }
+
+// Clicks the arrows that have these numbers on the chalkboard, and lets each move play out.
+pub fn reverse_arrows(tab: BrowserTab, numbers: [Int]) {
+  for number in numbers {
+    tab.click(css(".arrow[data-number='{number}']"))
+    wait(1s)
+  }
+}
+
+// The name of the tile that a thing is drawn on, such as "b2".
+pub fn drawn_on(tab: BrowserTab, thing: Str) -> Text {
+  transform = tab.attribute(css(".actor[data-thing={thing}]"), "transform") else panic("not drawn")
+  numbers =
+    transform.replace("(", " ").replace(")", " ").words().list().filter_map(word => word.to_float())
+  (column, row) = (
+    (numbers[0] / 100.0).floor().to_int_clamped(0, 9),
+    (numbers[1] / 100.0).floor().to_int_clamped(0, 9),
+  )
+  "{"abcdefghij"[column..column + 1]}{row + 1}"
+}
+
+pub fn is_drawn_swallowed(tab: BrowserTab, thing: Str) -> Bool {
+  tab.count(css(".actor[data-thing={thing}] .belly")) == 1
+}
+
+pub fn tally(tab: BrowserTab) -> Text { tab.texts(css(".tally strong")).join("") }
