@@ -15,7 +15,7 @@ view Page() {
           <h2>{game.level.title}</h2>
           <p>{game.level.tip}</p>
         </hgroup>
-        <Stage routes={game.ways} position={game.current.position}/>
+        <Stage/>
       </div>
       <div class="desk">
         <Chalkboard/>

@@ -2,7 +2,9 @@
 import extra/undo
 
 import ./attempt { Attempt }
+import ./events { stages_of_move }
 import ./levels { term }
+import ./motion
 import ./routes { Routes }
 
 pub var level = term[0]
@@ -16,6 +18,7 @@ pub live can_redo = @history.can_redo()
 
 pub fn reverse_link(link: Size) {
   next = @current.after(@ways, link) else return
+  motion.play_move(@current.position.places, stages_of_move(@ways, @current.position, link))
   @history.record(@current)
   @current = next
 }
@@ -23,9 +26,17 @@ pub fn reverse_link(link: Size) {
 // Starting over is a step like any other, so Undo takes it back.
 pub fn start_over() {
   if @current.reversals == 0 { return }
+  motion.glide(@current.position.places, @level.start.places)
   @history.record(@current)
   @current = Attempt(@level.start)
 }
 
-pub fn undo_step() { @history.undo(edit @current) }
-pub fn redo_step() { @history.redo(edit @current) }
+pub fn undo_step() {
+  before = copy @current.position.places
+  if @history.undo(edit @current) { motion.glide(before, @current.position.places) }
+}
+
+pub fn redo_step() {
+  before = copy @current.position.places
+  if @history.redo(edit @current) { motion.glide(before, @current.position.places) }
+}

@@ -12,6 +12,17 @@ pub fn poses_for(places: Places) -> List<Pose> {
   places.things().map(thing => pose_of(places, thing))
 }
 
+// The pose that's part of the way to another. A thing that's on the move hops there.
+pub fn Pose.toward(self, goal: Pose, fraction: F64) -> Pose {
+  eased = fraction * fraction * (3.0 - 2.0 * fraction)
+  hop = min(@at.distance_to(goal.at), 100.0) * fraction * (1.0 - fraction)
+  Pose {
+    ..goal,
+    at: @at.toward(goal.at, eased).plus(Point { x: 0.0, y: -hop }),
+    scale: @scale + (goal.scale - @scale) * eased,
+  }
+}
+
 fn pose_of(places: Places, thing: Thing) -> Pose {
   if places.holder(thing) is some(holder) {
     swallowed_pose(places, thing, holder)

@@ -3,3 +3,28 @@
 @media (max-width: 760px) {
   .stage { max-height: max(39svh, 15rem) }
 }
+
+.burst {
+  stroke: var(--ink);
+  stroke-width: 7;
+  stroke-linejoin: round;
+  paint-order: stroke;
+  font-size: 28px;
+  font-weight: 900;
+  text-anchor: middle;
+  text-transform: uppercase;
+}
+
+.burst.pop { fill: #9fe3ff; translate: -16px -58px; rotate: -10deg }
+.burst.gulp { fill: #ffd447; translate: 8px -34px; rotate: 7deg }
+
+@media (prefers-reduced-motion: no-preference) {
+  .burst { animation: burst 0.9s ease-out both }
+}
+
+@keyframes burst {
+  0% { scale: 0.2 }
+  18% { scale: 1.2 }
+  30%, 75% { scale: 1; opacity: 1 }
+  100% { opacity: 0 }
+}

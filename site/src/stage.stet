@@ -1,5 +1,7 @@
 // The picture of the house, with everything in it.
 import ./chase { nearest_meal }
+import ./game
+import ./motion
 import ./poses { Pose, poses_for }
 import ./position { Position }
 import ./routes { Routes }
@@ -7,12 +9,15 @@ import ./scenery { Scenery, view_box }
 import ./sprites { Mood, Sprite, color_of }
 import ./things { Thing }
 
-pub view Stage(routes: Routes, position: Position) {
-  <svg class="stage" viewBox={view_box(routes.home)} role="img" aria-label="The house">
-    <Scenery home={routes.home}/>
-    for pose in poses_for(position.places).sorted_by(pose => pose.depth) {
-      <Actor pose={pose} mood={mood_of(routes, position, pose.thing)}/>
+pub view Stage() {
+  live shown = motion.moving_poses else poses_for(game.current.position.places)
+
+  <svg class="stage" viewBox={view_box(game.level.home)} role="img" aria-label="The house">
+    <Scenery home={game.level.home}/>
+    for pose in @shown.sorted_by(pose => pose.depth) {
+      <Actor pose={pose} mood={mood_of(game.ways, game.current.position, pose.thing)}/>
     }
+    for burst in motion.bursts key (burst.kind, burst.at.svg()) { <Exclamation burst={burst}/> }
   </svg>
 }
 
@@ -34,5 +39,11 @@ view Actor(pose: Pose, mood: Mood) {
       <ellipse cy="39" rx="34" ry="7" fill="#35263b" opacity="0.2"/>
     }
     <Sprite thing={pose.thing} mood={mood}/>
+  </g>
+}
+
+view Exclamation(burst: motion.Burst) {
+  <g transform="translate({burst.at.svg()})">
+    <text class="burst {burst.kind.name}">"{burst.kind.name}!"</text>
   </g>
 }

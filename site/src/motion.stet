@@ -1,0 +1,55 @@
+// Animates a change that has already been made, so the game never has to wait for it.
+import ./events { Kind, events_between }
+import ./geometry { Point, center_of }
+import ./places { Places }
+import ./poses { Pose, poses_for }
+
+const stage_milliseconds = 260.0
+
+// A word such as "gulp!" that floats over the house.
+pub data Burst { kind: Kind, at: Point }
+
+// This is none while everything is at rest.
+pub var moving_poses: List<Pose>? = none
+pub var bursts: List<Burst> = []
+
+pub fn play_move(start: Places, stages: List<Places>) { animate(start, stages, has_effects: true) }
+
+// Goes straight from one arrangement to another, as for Undo.
+pub fn glide(start: Places, end: Places) { animate(start, [end]) }
+
+action animate(start: Places, stages: List<Places>, has_effects: Bool = false) {
+  restart if running
+
+  @bursts = []
+  var before = copy start
+  for after in stages {
+    if has_effects { show_events(before, after) }
+    await tween(poses_for(before), poses_for(after))
+    before = after
+  }
+
+  @moving_poses = none
+  await sleep(700ms)
+  @bursts = []
+}
+
+fn show_events(before: Places, after: Places) {
+  for event in events_between(before, after) {
+    tile = after.tile_under(event.meal) else continue
+    burst = Burst { kind: event.kind, at: center_of(tile) }
+    if not @bursts.has(burst) { @bursts.push(burst) }
+  }
+}
+
+fn tween(from: List<Pose>, to: List<Pose>) {
+  if from == to or Window.matches_media("(prefers-reduced-motion: reduce)") { return }
+  @moving_poses = from
+  started = await Window.next_frame()
+  loop {
+    now = await Window.next_frame()
+    fraction = min((now - started) / stage_milliseconds, 1.0)
+    @moving_poses = List.filled_by(from.size, at => from[at].toward(to[at], fraction))
+    if fraction == 1.0 { return }
+  }
+}

@@ -1,0 +1,35 @@
+import test_tabs { css, open_tab, wait }
+
+import ./helpers { drawn_on, reverse_arrows, tally }
+
+with test_tabs
+
+test "a step takes a moment, unless motion is turned down" {
+  is_reduced = each(false, true)
+  tab = open_tab("/")
+  tab.set_reduced_motion(is_reduced)
+  tab.click("Reverse: Dog eats Homework")
+  expect drawn_on(tab, "homework") == if is_reduced { "b1" } else { "b2" }
+  wait(1s)
+  expect drawn_on(tab, "homework") == "b1"
+}
+
+test "moves and undos that interrupt each other all count, and end in the right place" {
+  tab = open_tab("/")
+  for control in ["Reverse: Dog eats Homework", "Reverse: Vacuum eats Sock", "Undo", "Redo"] {
+    tab.click(control)
+    wait(50ms)
+  }
+
+  wait(1s)
+  expect tally(tab) == "2 reversals"
+  expect drawn_on(tab, "homework") == "c1" and drawn_on(tab, "sock") == "c3"
+}
+
+test "popping out and swallowing are each announced, briefly" {
+  tab = open_tab("/")
+  reverse_arrows(tab, [2, 2, 2, 1])
+  expect tab.count(css(".burst.pop")) == 1 and tab.count(css(".burst.gulp")) == 1
+  wait(1s)
+  expect tab.count(css(".burst")) == 0
+}
