@@ -3,6 +3,7 @@ import widgets/tooltips
 import ./chalkboard { Chalkboard }
 import ./controls { Controls }
 import ./game
+import ./roster { Roster }
 import ./sprites { Portrait }
 import ./stage { Stage }
 
@@ -16,6 +17,7 @@ view Page() {
           <p>{game.level.tip}</p>
         </hgroup>
         <Stage/>
+        <Roster/>
       </div>
       <div class="desk">
         <Chalkboard/>

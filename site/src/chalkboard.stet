@@ -1,7 +1,9 @@
 // The chart of who eats whom, drawn in chalk. Its arrows are the game's controls.
 import ./chart { Arrow }
+import ./events { events_between }
 import ./game
 import ./geometry { Point }
+import ./narration { forecast }
 import ./sprites { Sprite, color_of }
 import ./things { Thing }
 
@@ -21,6 +23,12 @@ fn seat_of(cast: [Thing], thing: Thing) -> Point {
 
 pub view Chalkboard() {
   live cast = game.current.position.places.things()
+  live caption = if game.considered is some(link) {
+    position = game.current.position
+    forecast(events_between(position.places, position.after(game.ways, link).places))
+  } else {
+    "Pick an arrow to turn it around."
+  }
 
   <section class="chalkboard">
     <h2>"Who eats whom"</h2>
@@ -40,7 +48,7 @@ pub view Chalkboard() {
         <ChalkArrow link={link} arrow={arrow} cast={@cast}/>
       }
     </svg>
-    <p>"Pick an arrow to turn it around."</p>
+    <p>{@caption}</p>
   </section>
 }
 
@@ -62,6 +70,10 @@ view ChalkArrow(link: Size, arrow: Arrow, cast: [Thing]) {
     aria-label="Reverse: {arrow.eater.title} eats {arrow.meal.title}"
     aria-disabled={game.is_won}
     transform="translate({@tail.toward(@head, 0.5).svg()})"
+    on.pointerenter={game.consider(link)}
+    on.pointerleave={game.consider(none)}
+    on.focus={game.consider(link)}
+    on.blur={game.consider(none)}
     on.click={game.reverse_link(link)}
     on.keydown.enter={game.reverse_link(link)}
     on.keydown.space.prevent={game.reverse_link(link)}

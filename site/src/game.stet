@@ -5,22 +5,38 @@ import ./attempt { Attempt }
 import ./events { stages_of_move }
 import ./levels { term }
 import ./motion
+import ./pursuits { pursuits_if_reversed, pursuits_in }
 import ./routes { Routes }
 
 pub var level = term[0]
 pub var current = Attempt(@level.start)
 var history = undo.History<Attempt>.new()
 
+// The link under the pointer or the focus, whose reversal is being previewed.
+pub var considered: Size? = none
+
 pub live ways = Routes(@level.home)
 pub live is_won = @current.position.is_won(@level.home)
 pub live can_undo = @history.can_undo()
 pub live can_redo = @history.can_redo()
+pub live chases = pursuits_in(@ways, @current.position)
+
+pub live previewed_chases = if @considered is some(link) {
+  pursuits_if_reversed(@ways, @current.position, link)
+} else {
+  @chases
+}
+
+pub fn consider(link: Size?) {
+  @considered = if @is_won { none } else { link }
+}
 
 pub fn reverse_link(link: Size) {
   next = @current.after(@ways, link) else return
   motion.play_move(@current.position.places, stages_of_move(@ways, @current.position, link))
   @history.record(@current)
   @current = next
+  @considered = none
 }
 
 // Starting over is a step like any other, so Undo takes it back.

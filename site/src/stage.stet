@@ -4,27 +4,31 @@ import ./game
 import ./motion
 import ./poses { Pose, poses_for }
 import ./position { Position }
-import ./routes { Routes }
+import ./pursuits { Pursuit }
 import ./scenery { Scenery, view_box }
 import ./sprites { Mood, Sprite, color_of }
 import ./things { Thing }
+import ./trails { FirstStep, Trail }
 
 pub view Stage() {
   live shown = motion.moving_poses else poses_for(game.current.position.places)
+  live is_waiting = motion.moving_poses is none and not game.is_won
+  live trails: List<Pursuit> = if @is_waiting { game.previewed_chases } else { [] }
 
   <svg class="stage" viewBox={view_box(game.level.home)} role="img" aria-label="The house">
     <Scenery home={game.level.home}/>
+    for pursuit in @trails { <Trail pursuit={pursuit}/> }
     for pose in @shown.sorted_by(pose => pose.depth) {
-      <Actor pose={pose} mood={mood_of(game.ways, game.current.position, pose.thing)}/>
+      <Actor pose={pose} mood={mood_of(game.previewed_chases, pose.thing)}/>
     }
+    for pursuit in @trails { <FirstStep pursuit={pursuit}/> }
     for burst in motion.bursts key (burst.kind, burst.at.svg()) { <Exclamation burst={burst}/> }
   </svg>
 }
 
-fn mood_of(routes: Routes, position: Position, thing: Thing) -> Mood {
-  meals = Thing.all.map(eater => nearest_meal(routes, position.chart, position.places, eater))
-  if meals[Int(thing)] is not none { return :hungry }
-  if meals.has(thing) { :scared } else { :calm }
+fn mood_of(chases: [Pursuit], thing: Thing) -> Mood {
+  if chases.any(pursuit => pursuit.eater == thing) { return :hungry }
+  if chases.any(pursuit => pursuit.meal == thing) { :scared } else { :calm }
 }
 
 view Actor(pose: Pose, mood: Mood) {

@@ -1,0 +1,55 @@
+import test_tabs { BrowserTab, css, open_tab }
+
+import ./helpers { reverse_arrows, tally }
+
+with test_tabs
+
+fn trail(tab: BrowserTab, thing: Str) -> Text? {
+  line = css(".trail[data-thing={thing}]")
+  if tab.count(line) == 0 { none } else { tab.attribute(line, "points") }
+}
+
+test "pointing at an arrow previews the trails, and makes no move" {
+  tab = open_tab("/")
+  dogs_trail = "359.0 59.0, 359.0 159.0, 259.0 159.0, 159.0 159.0"
+  expect trail(tab, "dog") == dogs_trail and trail(tab, "homework") is none
+  tab.hover("Reverse: Dog eats Homework")
+  expect trail(tab, "homework") == "150.0 150.0, 150.0 50.0, 250.0 50.0, 350.0 50.0"
+  expect trail(tab, "dog") is none and tally(tab) == "0 reversals"
+  tab.hover(css("h1"))
+  expect trail(tab, "dog") == dogs_trail
+}
+
+test "after a click, the trails show the chart as it now is" {
+  tab = open_tab("/")
+  reverse_arrows(tab, [1])
+  expect trail(tab, "homework") == "150.0 50.0, 250.0 50.0, 350.0 50.0"
+}
+
+test "the chalkboard says what a move would lead to" {
+  tab = open_tab("/")
+  tab.focus("Reverse: Dog eats Homework")
+  expect tab.is_visible("Nothing gets eaten on this move.")
+  reverse_arrows(tab, [2, 2, 2])
+  tab.hover("Reverse: Dog eats Homework")
+  expect tab.is_visible("The homework will pop out. The homework will eat the dog.")
+}
+
+test "the roster says what everything is doing" {
+  tab = open_tab("/")
+  reverse_arrows(tab, [1])
+  expect tab.texts(css(".roster li")) == [
+    "Homework is 2 steps from the dog",
+    "Dog has nothing to chase",
+    "Vacuum is 2 steps from the sock",
+    "Sock has nothing to chase",
+  ]
+
+  reverse_arrows(tab, [1, 2])
+  expect tab.texts(css(".roster li")) == [
+    "Homework is inside the dog",
+    "Dog has nothing to chase",
+    "Vacuum is inside the sock",
+    "Sock has nothing to chase",
+  ]
+}
