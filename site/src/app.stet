@@ -3,6 +3,7 @@ import widgets/tooltips
 import ./chalkboard { Chalkboard }
 import ./controls { Controls }
 import ./game
+import ./note { Note }
 import ./roster { Roster }
 import ./sprites { Portrait }
 import ./stage { Stage }
@@ -22,6 +23,7 @@ view Page() {
       <div class="desk">
         <Chalkboard/>
         <Controls/>
+        <Note/>
       </div>
     </main>
     <tooltips.Tooltips/>

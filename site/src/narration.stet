@@ -5,11 +5,11 @@ import ./pursuits { Pursuit }
 import ./things { Thing }
 
 // A thing's name in the middle of a sentence.
-fn the(thing: Thing) -> Text {
+pub fn the(thing: Thing) -> Text {
   if thing == :grandpa { "Grandpa" } else { "the {thing.name}" }
 }
 
-fn sentence(words: Str) -> Text { "{words[..1].upper_ascii()}{words[1..]}." }
+pub fn sentence(words: Str) -> Text { "{words[..1].upper_ascii()}{words[1..]}." }
 
 // What a thing is up to, as in "is inside the dog".
 pub fn activity(position: Position, pursuits: [Pursuit], thing: Thing) -> Text {
