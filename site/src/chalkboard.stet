@@ -23,7 +23,9 @@ fn seat_of(cast: [Thing], thing: Thing) -> Point {
 
 pub view Chalkboard() {
   live cast = game.current.position.places.things()
-  live caption = if game.considered is some(link) {
+  live caption = if game.is_won {
+    "The homework is handed in."
+  } else if game.considered is some(link) {
     position = game.current.position
     forecast(events_between(position.places, position.after(game.ways, link).places))
   } else {

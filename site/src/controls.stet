@@ -3,7 +3,7 @@ import icons { Icon }
 
 import ./game
 
-pub view Controls() {
+pub view Controls(on.next) {
   <div class="controls">
     <p class="tally" class.over={game.current.reversals > game.level.par}>
       <strong>{game.current.reversals.with_noun("reversal", "reversals")}</strong>
@@ -30,5 +30,8 @@ pub view Controls() {
     >
       <Icon name={icons.rotate_ccw}/>
     </button>
+    if game.is_won {
+      <button class="primary" on.click={on.next()}>"Go on"</button>
+    }
   </div>
 }

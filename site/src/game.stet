@@ -3,17 +3,19 @@ import extra/undo
 
 import ./attempt { Attempt }
 import ./events { stages_of_move }
-import ./levels { term }
+import ./levels { Level, term }
 import ./motion
+import ./progress
 import ./pursuits { pursuits_if_reversed, pursuits_in }
 import ./routes { Routes }
 
-pub var level = term[0]
+pub var level = term[progress.first_unfinished else 0]
 pub var current = Attempt(@level.start)
 var history = undo.History<Attempt>.new()
 
 // The link under the pointer or the focus, whose reversal is being previewed.
 pub var considered: Size? = none
+pub var shows_verdict = false
 
 pub live ways = Routes(@level.home)
 pub live is_won = @current.position.is_won(@level.home)
@@ -27,6 +29,26 @@ pub live previewed_chases = if @considered is some(link) {
   @chases
 }
 
+// The verdict waits for the winning move to play out, and goes away if that move is taken back.
+task present_verdict {
+  restart on @is_won
+
+  @shows_verdict = false
+  if not @is_won { return }
+  await sleep(1300ms)
+  @shows_verdict = true
+}
+
+pub fn dismiss_verdict() { @shows_verdict = false }
+
+pub fn open_level(chosen: Level) {
+  motion.halt()
+  @level = chosen
+  @current = Attempt(chosen.start)
+  @history.clear()
+  @considered = none
+}
+
 pub fn consider(link: Size?) {
   @considered = if @is_won { none } else { link }
 }
@@ -37,6 +59,7 @@ pub fn reverse_link(link: Size) {
   @history.record(@current)
   @current = next
   @considered = none
+  if @is_won { progress.record_win(@level, @current.reversals) }
 }
 
 // Starting over is a step like any other, so Undo takes it back.

@@ -26,3 +26,10 @@ pub fn is_drawn_swallowed(tab: BrowserTab, thing: Str) -> Bool {
 }
 
 pub fn tally(tab: BrowserTab) -> Text { tab.texts(css(".tally strong")).join("") }
+
+pub fn choose_level(tab: BrowserTab, title: Str) {
+  tab.click("Levels")
+  tab.click(css(".assignment strong", text: title))
+}
+
+pub fn heading(tab: BrowserTab) -> Text { tab.texts(css(".scene h2")).join("") }

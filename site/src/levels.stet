@@ -7,6 +7,17 @@ import ./setup { read_chart, read_places }
 // `par` is the fewest reversals that win.
 pub data Level { title: Text, tip: Text, home: House, start: Position, par: Size }
 
+pub const weekdays: List<Text> = ["Monday", "Tuesday", "Wednesday", "Thursday", "Friday"]
+
+fn Level.day_of_term(self) -> Size? { term.find_where(level => level.title == @title) }
+
+pub fn Level.date(self) -> Text? {
+  day = try @day_of_term()
+  "Week {day / weekdays.size + 1}, {weekdays[day % weekdays.size]}"
+}
+
+pub fn Level.following(self) -> Level? { term.get((try @day_of_term()) + 1) }
+
 // The chart seats things clockwise, in the order that `places` gives them.
 fn start(places: Str, more_arrows: [Str]) -> Position {
   usual_arrows: List<Str> = ["dog > homework", "vacuum > sock"]

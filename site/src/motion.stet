@@ -18,6 +18,12 @@ pub fn play_move(start: Places, stages: List<Places>) { animate(start, stages, h
 // Goes straight from one arrangement to another, as for Undo.
 pub fn glide(start: Places, end: Places) { animate(start, [end]) }
 
+pub fn halt() {
+  animate.stop()
+  @moving_poses = none
+  @bursts = []
+}
+
 action animate(start: Places, stages: List<Places>, has_effects: Bool = false) {
   restart if running
 

@@ -19,12 +19,14 @@
   rotate: 2deg;
 }
 
+/* A reversed column stays scrolled to its end as the story grows. */
+.scroller { display: flex; flex-direction: column-reverse; max-height: max(100svh - 36rem, 10.5rem); overflow-y: auto }
+
 .lines {
+  flex: none;
   min-height: 6rem;
-  max-height: max(100svh - 36rem, 10.5rem);
   padding-inline: 2.7rem 1rem;
-  overflow-y: auto;
-  background: linear-gradient(transparent calc(1.5rem - 1px), #c5d9f5 0) 0 0 / 100% 1.5rem local;
+  background: linear-gradient(transparent calc(1.5rem - 1px), #c5d9f5 0) 0 0 / 100% 1.5rem;
 }
 
 p { margin: 0; color: inherit }

@@ -12,9 +12,11 @@ pub live note_text = if game.is_won {
 
 pub view Note() {
   <section class="note" aria-label="Your excuse">
-    <div class="lines" tabindex="0" follow={game.current.reversals}>
-      <p>{greeting}</p>
-      <p class="story">{@note_text}</p>
+    <div class="scroller">
+      <div class="lines">
+        <p>{greeting}</p>
+        <p class="story">{@note_text}</p>
+      </div>
     </div>
   </section>
 }

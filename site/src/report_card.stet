@@ -1,0 +1,58 @@
+// Every level with its best grade. Any of them can be played at any time.
+import icons { Icon }
+import widgets/dialog
+
+import ./game
+import ./grades { grade_for }
+import ./levels { Level, term, weekdays }
+import ./progress
+
+pub view ReportCard(on.close) {
+  live handed_in = term.count(level => progress.best.has(level.title))
+  live at_par = term.count(level => progress.best.get(level.title) == level.par)
+
+  fn play(level: Level) {
+    game.open_level(level)
+    on.close()
+  }
+
+  <dialog.Dialog class="report" aria-label="Your report card" on.close={on.close()}>
+    <header>
+      <hgroup>
+        <h2>"Your report card"</h2>
+        <p>"{@handed_in} of {term.size} handed in, {@at_par} at par"</p>
+      </hgroup>
+      <button class="ghost icon" aria-label="Close" on.click={on.close()}>
+        <Icon name={icons.x}/>
+      </button>
+    </header>
+    for week in 0..term.size / weekdays.size {
+      <h3>"Week {week + 1}"</h3>
+      <div class="week">
+        for day, name in weekdays key day {
+          level = term[week * weekdays.size + day]
+          <Assignment level={level} day={name} on.pick={play(level)}/>
+        }
+      </div>
+    }
+  </dialog.Dialog>
+}
+
+view Assignment(level: Level, day: Str, on.pick) {
+  live best = progress.best.get(level.title)
+
+  <button
+    class="plain assignment"
+    aria-current={level.title == game.level.title}
+    on.click={on.pick()}
+  >
+    <small>{day}</small>
+    <strong>{level.title}</strong>
+    if @best is some(best) {
+      <small class="result">"Best {best}, par {level.par}"</small>
+      <span class="mark">{grade_for(best, level.par).mark}</span>
+    } else {
+      <small>"Par {level.par}"</small>
+    }
+  </button>
+}

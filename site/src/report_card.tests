@@ -1,0 +1,67 @@
+import test_tabs { css, open_tab, wait }
+
+import ./helpers { choose_level, drawn_on, heading, reverse_arrows }
+
+with test_tabs
+
+test "the report card keeps the best result, through a worse one and a reload" {
+  tab = open_tab("/")
+  (slow, quick) = ([3, 1, 2, 2, 2], [1, 3, 2, 2])
+  for (numbers, result, mark, at_par) in [
+    (slow[..], "Best 5, par 4", "A", 0),
+    (quick[..], "Best 4, par 4", "A+", 1),
+    (slow[..], "Best 4, par 4", "A+", 1),
+  ] {
+    choose_level(tab, "Moving target")
+    reverse_arrows(tab, numbers)
+    tab.reload()
+    tab.click("Levels")
+    expect tab.texts(css(".result")) == [result] and tab.texts(css(".mark")) == [mark]
+    expect tab.is_visible("1 of 15 handed in, {at_par} at par")
+    tab.click("Close")
+  }
+}
+
+test "the page opens at the first level that isn't handed in" {
+  tab = open_tab("/")
+  reverse_arrows(tab, [1, 2, 2])
+  tab.reload()
+  expect heading(tab) == "Week 1, Tuesday Moving target"
+}
+
+test "wins in two tabs are both kept" {
+  (one, other) = (open_tab("/"), open_tab("/"))
+  choose_level(other, "Doggy bag")
+  reverse_arrows(one, [1, 2])
+  reverse_arrows(other, [3, 1, 2, 2])
+  reverse_arrows(one, [2])
+  one.reload()
+  one.click("Levels")
+  expect one.is_visible("2 of 15 handed in, 2 at par")
+}
+
+test "marks that can't be read count as none" {
+  tab = open_tab("/")
+  tab.store(:local, "marks", `{"best": {"The usual excuse": -4}}`)
+  tab.reload()
+  expect heading(tab) == "Week 1, Monday The usual excuse"
+}
+
+test "a level that's picked in the middle of a move starts cleanly" {
+  tab = open_tab("/")
+  tab.click("Reverse: Dog eats Homework")
+  choose_level(tab, "The final exam")
+  expect heading(tab) == "Week 3, Friday The final exam"
+  expect tab.count(css(".actor")) == 6 and drawn_on(tab, "homework") == "c3"
+  wait(1s)
+  expect drawn_on(tab, "homework") == "c3"
+}
+
+test "after the last day comes the report card" {
+  tab = open_tab("/")
+  choose_level(tab, "The final exam")
+  reverse_arrows(tab, [3, 5, 2, 2, 4, 5, 1, 1, 1])
+  wait(1s)
+  tab.click("Next")
+  expect tab.is_visible("1 of 15 handed in, 1 at par")
+}

@@ -1,0 +1,46 @@
+import test_tabs { BrowserTab, css, open_tab, wait }
+
+import ./helpers { choose_level, heading, reverse_arrows, tally }
+
+with test_tabs
+
+fn win_with(numbers: [Int]) -> BrowserTab {
+  tab = open_tab("/")
+  reverse_arrows(tab, numbers)
+  wait(1s)
+  tab
+}
+
+test "a win at par gets an A+, an excuse to copy, and the next day's homework" {
+  tab = win_with([1, 2, 2])
+  expect tab.texts(css(".grade")) == ["A+"] and tab.is_visible("3 reversals, and par is 3.")
+  tab.click("Copy excuse")
+  expect tab.copied()
+    == "Dear Ms. Okafor,\n\nI can explain. My homework ate the dog. Then the vacuum ate the sock. "
+      + "Anyway, here it is. P.S. It still contains the dog."
+  tab.click("Next")
+  expect heading(tab) == "Week 1, Tuesday Moving target" and tally(tab) == "0 reversals"
+  expect tab.is_disabled("Undo") and not tab.is_visible("Handed in!")
+}
+
+test "Try again goes back to the start" {
+  tab = win_with([1, 2, 2])
+  expect tab.is_visible("Handed in!")
+  tab.click("Try again")
+  expect tally(tab) == "0 reversals" and not tab.is_visible("Handed in!")
+}
+
+test "with the verdict closed, there's still a way to go on" {
+  tab = win_with([1, 2, 2])
+  tab.press("escape")
+  tab.click("Go on")
+  expect heading(tab) == "Week 1, Tuesday Moving target"
+}
+
+test "no verdict arrives for a win that the player has already left" {
+  tab = open_tab("/")
+  reverse_arrows(tab, [1, 2, 2])
+  if each(true, false) { tab.click("Undo") } else { choose_level(tab, "Doggy bag") }
+  wait(5s)
+  expect not tab.is_visible("Handed in!")
+}
