@@ -14,6 +14,7 @@ svg { display: block; width: 100%; touch-action: manipulation; user-select: none
 
 .arrow { cursor: pointer; outline: none; -webkit-tap-highlight-color: transparent }
 .arrow[aria-disabled="true"] { cursor: default; opacity: 0.5 }
+.arrow.suggested { color: #ffd447; filter: drop-shadow(0 0 8px #ffd447) }
 .target { fill: transparent }
 .needle { fill: currentColor; stroke: currentColor; stroke-width: 5; stroke-linecap: round; stroke-linejoin: round }
 .needle.flipped { transform: rotate(180deg) }

@@ -3,6 +3,7 @@ import ./chart { Arrow }
 import ./events { events_between }
 import ./game
 import ./geometry { Point }
+import ./hints
 import ./narration { forecast }
 import ./sprites { Sprite, color_of }
 import ./things { Thing }
@@ -29,7 +30,7 @@ pub view Chalkboard() {
     position = game.current.position
     forecast(events_between(position.places, position.after(game.ways, link).places))
   } else {
-    "Pick an arrow to turn it around."
+    hints.advice else "Pick an arrow to turn it around."
   }
 
   <section class="chalkboard">
@@ -50,7 +51,7 @@ pub view Chalkboard() {
         <ChalkArrow link={link} arrow={arrow} cast={@cast}/>
       }
     </svg>
-    <p>{@caption}</p>
+    <p role="status">{@caption}</p>
   </section>
 }
 
@@ -66,6 +67,7 @@ view ChalkArrow(link: Size, arrow: Arrow, cast: [Thing]) {
 
   <g
     class="arrow"
+    class.suggested={hints.suggested_link == link}
     data-number={link + 1}
     role="button"
     tabindex="0"

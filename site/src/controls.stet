@@ -2,6 +2,7 @@
 import icons { Icon }
 
 import ./game
+import ./hints
 
 pub view Controls(on.next) {
   <div class="controls">
@@ -32,6 +33,8 @@ pub view Controls(on.next) {
     </button>
     if game.is_won {
       <button class="primary" on.click={on.next()}>"Go on"</button>
+    } else {
+      <button on.click={hints.ask()}><Icon name={icons.lightbulb}/>"Hint"</button>
     }
   </div>
 }

@@ -13,6 +13,9 @@ pub var level = term[progress.first_unfinished else 0]
 pub var current = Attempt(@level.start)
 var history = undo.History<Attempt>.new()
 
+// This goes up at every move, undo or change of level.
+pub var revision = 0
+
 // The link under the pointer or the focus, whose reversal is being previewed.
 pub var considered: Size? = none
 pub var shows_verdict = false
@@ -41,41 +44,49 @@ task present_verdict {
 
 pub fn dismiss_verdict() { @shows_verdict = false }
 
-pub fn open_level(chosen: Level) {
-  motion.halt()
-  @level = chosen
-  @current = Attempt(chosen.start)
-  @history.clear()
-  @considered = none
-}
-
 pub fn consider(link: Size?) {
   @considered = if @is_won { none } else { link }
+}
+
+pub fn open_level(chosen: Level) {
+  motion.halt()
+  @history.clear()
+  @level = chosen
+  switch_to(Attempt(chosen.start))
 }
 
 pub fn reverse_link(link: Size) {
   next = @current.after(@ways, link) else return
   motion.play_move(@current.position.places, stages_of_move(@ways, @current.position, link))
   @history.record(@current)
-  @current = next
-  @considered = none
+  switch_to(next)
   if @is_won { progress.record_win(@level, @current.reversals) }
 }
 
 // Starting over is a step like any other, so Undo takes it back.
 pub fn start_over() {
   if @current.reversals == 0 { return }
-  motion.glide(@current.position.places, @level.start.places)
   @history.record(@current)
-  @current = Attempt(@level.start)
+  glide_to(Attempt(@level.start))
 }
 
 pub fn undo_step() {
-  before = copy @current.position.places
-  if @history.undo(edit @current) { motion.glide(before, @current.position.places) }
+  var earlier = copy @current
+  if @history.undo(edit earlier) { glide_to(earlier) }
 }
 
 pub fn redo_step() {
-  before = copy @current.position.places
-  if @history.redo(edit @current) { motion.glide(before, @current.position.places) }
+  var later = copy @current
+  if @history.redo(edit later) { glide_to(later) }
+}
+
+fn glide_to(next: Attempt) {
+  motion.glide(@current.position.places, next.position.places)
+  switch_to(next)
+}
+
+fn switch_to(next: Attempt) {
+  @current = next
+  @considered = none
+  @revision += 1
 }

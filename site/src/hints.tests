@@ -1,0 +1,52 @@
+import test_tabs { becomes_true, css, open_tab, wait }
+
+import ./helpers { choose_level, reverse_arrows }
+import ./levels { term }
+
+with test_tabs
+
+const dead_end = "The homework can't reach the door from here. Undo, or start over."
+
+test "following the hints wins each level at par" {
+  set_time_limit(180s)
+  tab = open_tab("/")
+  tab.set_frame_rate(4)
+  choose_level(tab, term[each(0..term.size)].title)
+  while tab.is_visible("Hint") {
+    tab.click("Hint")
+    expect becomes_true(10s, () => tab.count(css(".arrow.suggested")) == 1)
+    tab.click(css(".arrow.suggested"))
+  }
+
+  wait(2s)
+  expect tab.texts(css(".grade")) == ["A+"]
+}
+
+test "a hint has to be asked for, and lasts for one move" {
+  tab = open_tab("/")
+  wait(1s)
+  expect tab.count(css(".suggested")) == 0
+  tab.click("Hint")
+  wait(1s)
+  expect tab.is_visible("Try arrow 1. You can finish in 3 reversals.")
+  reverse_arrows(tab, [1])
+  expect tab.count(css(".suggested")) == 0 and tab.is_visible("Pick an arrow to turn it around.")
+}
+
+test "a hint that's still being worked out is dropped if the player moves on" {
+  tab = open_tab("/")
+  choose_level(tab, "The final exam")
+  tab.click("Hint")
+  expect tab.is_visible("Thinking…")
+  choose_level(tab, "Doggy bag")
+  wait(5s)
+  expect tab.count(css(".suggested")) == 0 and not tab.is_visible("Thinking…")
+}
+
+test "a dead end is pointed out without asking, until it's undone" {
+  tab = open_tab("/")
+  reverse_arrows(tab, [2])
+  expect tab.is_visible(dead_end)
+  tab.click("Undo")
+  expect not tab.is_visible(dead_end)
+}
