@@ -20,7 +20,7 @@ svg { display: block; width: 100%; touch-action: manipulation; user-select: none
 .needle.flipped { transform: rotate(180deg) }
 .pivot { fill: currentColor; stroke: #27493f; stroke-width: 3 }
 text { fill: #27493f; font-size: 13px; font-weight: 800; text-anchor: middle }
-.numeral { fill: currentColor; opacity: 0.75 }
+.numeral { fill: currentColor; font-size: 16px; opacity: 0.75 }
 
 .arrow:focus-visible .target { stroke: #ffd447; stroke-width: 2 }
 

@@ -13,8 +13,8 @@ const seat_radius = 31.0
 // The seats run clockwise around the board.
 table seats_for(count: Size) -> List<(Int, Int)> {
   0..=4 => [(95, 58), (345, 58), (345, 232), (95, 232)]
-  5     => [(48, 112), (220, 38), (392, 112), (325, 252), (115, 252)]
-  else  => [(134, 36), (306, 36), (402, 145), (306, 254), (134, 254), (38, 145)]
+  5     => [(42, 96), (220, 44), (398, 96), (320, 252), (120, 252)]
+  else  => [(44, 54), (220, 54), (396, 54), (396, 240), (220, 240), (44, 240)]
 }
 
 fn seat_of(cast: [Thing], thing: Thing) -> Point {
@@ -63,7 +63,7 @@ view ChalkArrow(link: Size, arrow: Arrow, cast: [Thing]) {
   live head = seat_of(cast, @unflipped.meal)
   live reach = @tail.distance_to(@head) / 2.0 - seat_radius - 5.0
   live is_horizontal = (@head.x - @tail.x).abs() > (@head.y - @tail.y).abs()
-  live beside = if @is_horizontal { Point { x: 0.0, y: -27.0 } } else { Point { x: 27.0, y: 0.0 } }
+  live beside = if @is_horizontal { Point { x: 0.0, y: -29.0 } } else { Point { x: 29.0, y: 0.0 } }
 
   <g
     class="arrow"

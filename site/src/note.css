@@ -20,7 +20,7 @@
 }
 
 /* A reversed column stays scrolled to its end as the story grows. */
-.scroller { display: flex; flex-direction: column-reverse; max-height: max(100svh - 36rem, 10.5rem); overflow-y: auto }
+.scroller { display: flex; flex-direction: column-reverse; max-height: calc(var(--note-lines, 9) * 1.5rem); overflow-y: auto }
 
 .lines {
   flex: none;

@@ -1,16 +1,15 @@
-.report { width: min(54rem, 100vw - 1.5rem); max-width: none }
+.report { width: min(62rem, 100vw - 1.5rem); max-width: none }
 header { display: flex; align-items: start; justify-content: space-between }
 h2 { font: 800 1.5rem var(--font-heading) }
 h3 { margin: 0.9rem 0 0; font-size: 0.95rem }
-.week { display: grid; grid-template-columns: repeat(auto-fit, minmax(8.5rem, 1fr)); gap: 0.5rem; margin-top: 0.3rem }
+.week { display: grid; grid-template-columns: repeat(auto-fit, minmax(9.2rem, 1fr)); gap: 0.5rem; margin-top: 0.3rem }
 
 .assignment {
   position: relative;
   display: grid;
-  grid-template: auto 1fr auto / 1fr;
+  grid-template: auto 1fr auto auto / 1fr;
   gap: 0.2rem;
   align-items: start;
-  min-height: 6.4rem;
   padding: 0.55rem 0.7rem;
   border: 2px solid var(--border);
   border-radius: 10px;
@@ -23,4 +22,5 @@ h3 { margin: 0.9rem 0 0; font-size: 0.95rem }
 .assignment:hover { border-color: var(--button-edge) }
 .assignment[aria-current="true"] { border-color: var(--button-edge); background: light-dark(#ffefb3, #ffd44726) }
 .assignment small { color: var(--muted-foreground) }
+.cast { --portrait-size: 1.25rem; display: flex }
 .mark { position: absolute; inset: 0.15rem 0.5rem auto auto; color: var(--primary-text); font: 800 1.3rem var(--font-hand); rotate: -10deg }

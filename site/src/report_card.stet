@@ -6,6 +6,7 @@ import ./game
 import ./grades { grade_for }
 import ./levels { Level, term, weekdays }
 import ./progress
+import ./sprites { Portrait }
 
 pub view ReportCard(on.close) {
   live handed_in = term.count(level => progress.best.has(level.title))
@@ -48,6 +49,9 @@ view Assignment(level: Level, day: Str, on.pick) {
   >
     <small>{day}</small>
     <strong>{level.title}</strong>
+    <span class="cast">
+      for thing in level.start.places.things() { <Portrait thing={thing}/> }
+    </span>
     if @best is some(best) {
       <small class="result">"Best {best}, par {level.par}"</small>
       <span class="mark">{grade_for(best, level.par).mark}</span>

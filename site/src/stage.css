@@ -1,4 +1,4 @@
-.stage { display: block; width: 100%; max-height: max(100svh - 17rem, 20rem); overflow: visible; user-select: none }
+.stage { display: block; width: 100%; max-height: max(100svh - 17rem, 20rem); user-select: none }
 
 @media (max-width: 760px) {
   .stage { max-height: max(39svh, 15rem) }
@@ -17,9 +17,11 @@
 
 .burst.pop { fill: #9fe3ff; translate: -16px -58px; rotate: -10deg }
 .burst.gulp { fill: #ffd447; translate: 8px -34px; rotate: 7deg }
+.confetti { opacity: 0 }
 
 @media (prefers-reduced-motion: no-preference) {
   .burst { animation: burst 0.9s ease-out both }
+  .confetti { animation: confetti 0.9s 0.5s ease-out }
 }
 
 @keyframes burst {
@@ -27,4 +29,9 @@
   18% { scale: 1.2 }
   30%, 75% { scale: 1; opacity: 1 }
   100% { opacity: 0 }
+}
+
+@keyframes confetti {
+  0%, 70% { opacity: 1 }
+  100% { transform: translateX(140px) rotate(200deg) }
 }

@@ -1,6 +1,7 @@
 // The picture of the house, with everything in it.
 import ./chase { nearest_meal }
 import ./game
+import ./geometry { Point, center_of }
 import ./motion
 import ./poses { Pose, poses_for }
 import ./position { Position }
@@ -23,6 +24,7 @@ pub view Stage() {
     }
     for pursuit in @trails { <FirstStep pursuit={pursuit}/> }
     for burst in motion.bursts key (burst.kind, burst.at.svg()) { <Exclamation burst={burst}/> }
+    if game.is_won { <Confetti at={center_of(game.level.home.doormat)}/> }
   </svg>
 }
 
@@ -50,4 +52,16 @@ view Exclamation(burst: motion.Burst) {
   <g transform="translate({burst.at.svg()})">
     <text class="burst {burst.kind.name}">"{burst.kind.name}!"</text>
   </g>
+}
+
+view Confetti(at: Point) {
+  for piece in 0..24 {
+    <g transform="translate({at.svg()}) rotate({piece * 15}) scale({0.7 + 0.25 * F64(piece % 3)})">
+      <path
+        class="confetti"
+        d="M0-11l3 8h9l-7 5 3 9-8-5-8 5 3-9-7-5h9z"
+        fill={color_of(Thing.all[piece % Thing.all.size])}
+      />
+    </g>
+  }
 }

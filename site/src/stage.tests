@@ -11,7 +11,7 @@ fn trail(tab: BrowserTab, thing: Str) -> Text? {
 
 test "pointing at an arrow previews the trails, and makes no move" {
   tab = open_tab("/")
-  dogs_trail = "359.0 59.0, 359.0 159.0, 259.0 159.0, 159.0 159.0"
+  dogs_trail = "357.0 57.0, 357.0 157.0, 257.0 157.0, 157.0 157.0"
   expect trail(tab, "dog") == dogs_trail and trail(tab, "homework") is none
   tab.hover("Reverse: Dog eats Homework")
   expect trail(tab, "homework") == "150.0 150.0, 150.0 50.0, 250.0 50.0, 350.0 50.0"

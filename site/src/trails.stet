@@ -5,7 +5,7 @@ import ./sprites { color_of }
 
 // Each thing keeps to a lane of its own, so that trails along the same tiles can be told apart.
 fn points_along(pursuit: Pursuit) -> List<Point> {
-  lane = [0.0, 9.0, -9.0, 18.0, -18.0, 27.0, -27.0, 34.0][Int(pursuit.eater)]
+  lane = [0.0, 7.0, -7.0, 14.0, -14.0, 21.0, -21.0, 28.0][Int(pursuit.eater)]
   pursuit.route.map(tile => center_of(tile).plus(Point { x: lane, y: lane }))
 }
 
@@ -25,9 +25,15 @@ pub view Trail(pursuit: Pursuit) {
 // An arrowhead on the edge that the first step crosses. It shows even if the meal is next door.
 pub view FirstStep(pursuit: Pursuit) {
   if points_along(pursuit) is [from, to, ..] {
+    edge = center_of(pursuit.route[0]).toward(center_of(pursuit.route[1]), 0.5)
+    crossing = if from.y == to.y {
+      Point { ..edge, y: from.y }
+    } else {
+      Point { ..edge, x: from.x }
+    }
     <path
-      d="M9 0L-7-10l4 10-4 10z"
-      transform="translate({from.toward(to, 0.5).svg()}) rotate({from.degrees_to(to)})"
+      d="M11 0L-8-12l4 12-4 12z"
+      transform="translate({crossing.svg()}) rotate({from.degrees_to(to)})"
       fill={color_of(pursuit.eater)}
       stroke="#fff"
       stroke-width="2"

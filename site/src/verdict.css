@@ -1,3 +1,4 @@
+.verdict { --note-lines: 12; width: min(34rem, 100vw - 1.5rem); max-width: none }
 .marking { display: flex; align-items: center; justify-content: space-between; gap: 1rem; margin-bottom: 1.2rem }
 h2 { font: 800 1.8rem var(--font-heading) }
 .remark { color: var(--primary-text); font-family: var(--font-hand) }

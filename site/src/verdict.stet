@@ -22,7 +22,7 @@ pub view Verdict(on.next) {
   live reversals = game.current.reversals
   live grade = grade_for(@reversals, game.level.par)
 
-  <dialog.Dialog aria-label="Handed in" on.close={game.dismiss_verdict()}>
+  <dialog.Dialog class="verdict" aria-label="Handed in" on.close={game.dismiss_verdict()}>
     <div class="marking">
       <hgroup>
         <h2>"Handed in!"</h2>
