@@ -5,6 +5,8 @@ import widgets/tooltips
 import ./chalkboard { Chalkboard }
 import ./controls { Controls }
 import ./game
+import ./help { Help }
+import ./keys
 import ./note { Note }
 import ./report_card { ReportCard }
 import ./roster { Roster }
@@ -12,16 +14,18 @@ import ./sprites { Portrait }
 import ./stage { Stage }
 import ./verdict { Verdict }
 
-var shows_report = false
+type Overlay = report | rules
+
+var overlay: Overlay? = none
 
 // After the last day of term comes the report card.
 fn go_to_next_level() {
   game.dismiss_verdict()
-  if game.level.following() is some(level) { game.open_level(level) } else { @shows_report = true }
+  if game.level.following() is some(level) { game.open_level(level) } else { @overlay = :report }
 }
 
 view Page() {
-  <div class="page">
+  <div class="page" on.keydown={keys.press(event)}>
     <Masthead/>
     <main>
       <div class="scene">
@@ -41,8 +45,10 @@ view Page() {
         <Note/>
       </div>
     </main>
-    if @shows_report {
-      <ReportCard on.close={@shows_report = false}/>
+    if @overlay == Overlay.report {
+      <ReportCard on.close={@overlay = none}/>
+    } else if @overlay == Overlay.rules {
+      <Help on.close={@overlay = none}/>
     } else if game.shows_verdict {
       <Verdict on.next={go_to_next_level()}/>
     }
@@ -58,7 +64,10 @@ view Masthead() {
       <h1>"The Homework " <em>"Bites Back"</em></h1>
       <p>"Reverse who eats whom, and get the homework to the front door."</p>
     </hgroup>
-    <button aria-label="Levels" on.click={@shows_report = true}>
+    <button aria-label="Rules" on.click={@overlay = :rules}>
+      <Icon name={icons.book_open}/><span class="wide-only">"Rules"</span>
+    </button>
+    <button aria-label="Levels" on.click={@overlay = :report}>
       <Icon name={icons.graduation_cap}/><span class="wide-only">"Levels"</span>
     </button>
   </header>

@@ -1,0 +1,31 @@
+// The keyboard shortcuts.
+import widgets/shortcuts { Command }
+
+import ./game
+import ./hints
+
+pub type Action = turn(link: Size) | undo | redo | start_over | hint
+
+pub const standing_commands: List<Command<Action>> = [
+  Command { id: Action.undo, label: "Undo", keys: "z" },
+  Command { id: Action.redo, label: "Redo", keys: "y" },
+  Command { id: Action.start_over, label: "Start over", keys: "r" },
+  Command { id: Action.hint, label: "Ask for a hint", keys: "h" },
+]
+
+live arrow_commands = List.filled_by(game.level.start.chart.arrows.size, link => {
+  Command { id: Action.turn(link), label: "Reverse arrow {link + 1}", keys: "{link + 1}" }
+})
+
+var listener = shortcuts.Listener()
+
+pub fn press(event: KeyEvent) {
+  chosen = @listener.press(event, @arrow_commands + standing_commands) else return
+  match chosen {
+    :turn(link) => game.reverse_link(link)
+    :undo => game.undo_step()
+    :redo => game.redo_step()
+    :start_over => game.start_over()
+    :hint => hints.ask()
+  }
+}
