@@ -10,6 +10,7 @@ import ./keys
 import ./note { Note }
 import ./report_card { ReportCard }
 import ./roster { Roster }
+import ./sound
 import ./sprites { Portrait }
 import ./stage { Stage }
 import ./verdict { Verdict }
@@ -64,6 +65,15 @@ view Masthead() {
       <h1>"The Homework " <em>"Bites Back"</em></h1>
       <p>"Reverse who eats whom, and get the homework to the front door."</p>
     </hgroup>
+    <button
+      class="ghost icon"
+      aria-label="Sound"
+      data-tip="Sound"
+      aria-pressed={sound.is_on}
+      on.click={sound.toggle()}
+    >
+      <Icon name={if sound.is_on { icons.volume_2 } else { icons.volume_x }}/>
+    </button>
     <button aria-label="Rules" on.click={@overlay = :rules}>
       <Icon name={icons.book_open}/><span class="wide-only">"Rules"</span>
     </button>

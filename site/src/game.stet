@@ -8,6 +8,7 @@ import ./motion
 import ./progress
 import ./pursuits { pursuits_if_reversed, pursuits_in }
 import ./routes { Routes }
+import ./sound
 
 pub var level = term[progress.first_unfinished else 0]
 pub var current = Attempt(@level.start)
@@ -40,6 +41,7 @@ task present_verdict {
   if not @is_won { return }
   await sleep(1300ms)
   @shows_verdict = true
+  sound.play(:fanfare)
 }
 
 pub fn dismiss_verdict() { @shows_verdict = false }

@@ -3,6 +3,7 @@ import ./events { Kind, events_between }
 import ./geometry { Point, center_of }
 import ./places { Places }
 import ./poses { Pose, poses_for }
+import ./sound
 
 const stage_milliseconds = 260.0
 
@@ -30,7 +31,7 @@ action animate(start: Places, stages: List<Places>, has_effects: Bool = false) {
   @bursts = []
   var before = copy start
   for after in stages {
-    if has_effects { show_events(before, after) }
+    if has_effects { announce(before, after) }
     await tween(poses_for(before), poses_for(after))
     before = after
   }
@@ -40,8 +41,15 @@ action animate(start: Places, stages: List<Places>, has_effects: Bool = false) {
   @bursts = []
 }
 
-fn show_events(before: Places, after: Places) {
-  for event in events_between(before, after) {
+fn announce(before: Places, after: Places) {
+  happened = events_between(before, after)
+  if happened.first() is some(first) {
+    sound.play(if first.kind == :pop { :pop } else { :gulp })
+  } else if poses_for(before) != poses_for(after) {
+    sound.play(:step)
+  }
+
+  for event in happened {
     tile = after.tile_under(event.meal) else continue
     burst = Burst { kind: event.kind, at: center_of(tile) }
     if not @bursts.has(burst) { @bursts.push(burst) }
