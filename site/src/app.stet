@@ -22,7 +22,13 @@ var overlay: Overlay? = none
 // After the last day of term comes the report card.
 fn go_to_next_level() {
   game.dismiss_verdict()
-  if game.level.following() is some(level) { game.open_level(level) } else { @overlay = :report }
+  if game.level.is_quiz() {
+    game.open_quiz()
+  } else if game.level.following() is some(level) {
+    game.open_level(level)
+  } else {
+    @overlay = :report
+  }
 }
 
 view Page() {

@@ -7,6 +7,7 @@ import ./levels { Level, term }
 import ./motion
 import ./progress
 import ./pursuits { pursuits_if_reversed, pursuits_in }
+import ./quiz { pop_quiz }
 import ./routes { Routes }
 import ./sound
 
@@ -57,12 +58,14 @@ pub fn open_level(chosen: Level) {
   switch_to(Attempt(chosen.start))
 }
 
+pub fn open_quiz() { open_level(pop_quiz(1 + Random.below(99_999))) }
+
 pub fn reverse_link(link: Size) {
   next = @current.after(@ways, link) else return
   motion.play_move(@current.position.places, stages_of_move(@ways, @current.position, link))
   @history.record(@current)
   switch_to(next)
-  if @is_won { progress.record_win(@level, @current.reversals) }
+  if @is_won and not @level.is_quiz() { progress.record_win(@level, @current.reversals) }
 }
 
 // Starting over is a step like any other, so Undo takes it back.

@@ -1,5 +1,5 @@
 // Steps and questions that the page tests share.
-import test_tabs { BrowserTab, css, wait }
+import test_tabs { BrowserTab, becomes_true, css, wait }
 
 // Clicks the arrows that have these numbers on the chalkboard, and lets each move play out.
 pub fn reverse_arrows(tab: BrowserTab, numbers: [Int]) {
@@ -33,3 +33,14 @@ pub fn choose_level(tab: BrowserTab, title: Str) {
 }
 
 pub fn heading(tab: BrowserTab) -> Text { tab.texts(css(".scene h2")).join("") }
+
+// Plays to the end, and waits for the verdict.
+pub fn follow_hints(tab: BrowserTab) {
+  while tab.is_visible("Hint") {
+    tab.click("Hint")
+    expect becomes_true(10s, () => tab.count(css(".arrow.suggested")) == 1)
+    tab.click(css(".arrow.suggested"))
+  }
+
+  wait(2s)
+}

@@ -1,6 +1,6 @@
-import test_tabs { becomes_true, css, open_tab, wait }
+import test_tabs { css, open_tab, wait }
 
-import ./helpers { choose_level, reverse_arrows }
+import ./helpers { choose_level, follow_hints, reverse_arrows }
 import ./levels { term }
 
 with test_tabs
@@ -12,13 +12,7 @@ test "following the hints wins each level at par" {
   tab = open_tab("/")
   tab.set_frame_rate(4)
   choose_level(tab, term[each(0..term.size)].title)
-  while tab.is_visible("Hint") {
-    tab.click("Hint")
-    expect becomes_true(10s, () => tab.count(css(".arrow.suggested")) == 1)
-    tab.click(css(".arrow.suggested"))
-  }
-
-  wait(2s)
+  follow_hints(tab)
   expect tab.texts(css(".grade")) == ["A+"]
 }
 

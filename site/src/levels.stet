@@ -11,6 +11,8 @@ pub const weekdays: List<Text> = ["Monday", "Tuesday", "Wednesday", "Thursday", 
 
 fn Level.day_of_term(self) -> Size? { term.find_where(level => level.title == @title) }
 
+pub fn Level.is_quiz(self) -> Bool { @day_of_term() is none }
+
 pub fn Level.date(self) -> Text? {
   day = try @day_of_term()
   "Week {day / weekdays.size + 1}, {weekdays[day % weekdays.size]}"

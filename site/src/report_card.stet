@@ -17,6 +17,11 @@ pub view ReportCard(on.close) {
     on.close()
   }
 
+  fn take_quiz() {
+    game.open_quiz()
+    on.close()
+  }
+
   <dialog.Dialog class="report" aria-label="Your report card" on.close={on.close()}>
     <header>
       <hgroup>
@@ -36,6 +41,10 @@ pub view ReportCard(on.close) {
         }
       </div>
     }
+    <footer>
+      <p>"Want more? Each pop quiz is a new puzzle."</p>
+      <button on.click={take_quiz()}><Icon name={icons.dices}/>"Take a pop quiz"</button>
+    </footer>
   </dialog.Dialog>
 }
 

@@ -1,0 +1,63 @@
+// Makes up new levels, by dealing things at random until the solver finds that one is worth
+// playing.
+import random { Rng }
+
+import ./chart { Arrow, Chart }
+import ./homes
+import ./house { House, Tile }
+import ./levels { Level }
+import ./places { Places }
+import ./position { Position }
+import ./routes { Routes }
+import ./solver { solve }
+import ./things { Thing }
+
+const least_par = 5
+
+// This is enough to find a par of five or six, and often more. Harder deals are thrown away.
+const search_budget = 600
+
+pub fn pop_quiz(number: Int) -> Level {
+  var rng = random.new(number)
+  choices = [homes.bungalow, homes.cat_house, homes.flooded_house, homes.manor]
+  routes = Routes(choices[rng.below(choices.size)])
+  loop {
+    start = deal(edit rng, routes.home)
+    if solve(routes, start, search_budget) is :wins_by(links) and links.size >= least_par {
+      return Level {
+        title: "Pop quiz no. {number}",
+        tip: "Surprise! This one was made up on the spot. It can be done, and it won't go on your report card.",
+        home: routes.home,
+        start,
+        par: links.size,
+      }
+    }
+  }
+}
+
+// A guest joins the two usual arrows into one chain.
+fn deal(edit rng: Rng, home: House) -> Position {
+  guests = [Thing.cat, Thing.sandwich, Thing.duck, Thing.grandpa]
+  guest = guests[rng.below(guests.size)]
+  left = rng.sample([Thing.homework, Thing.dog], 2)
+  right = rng.sample([Thing.vacuum, Thing.sock], 2)
+  last_link = Arrow { eater: guest, meal: right[0] }
+
+  var chart = Chart()
+  _ = chart.add(Arrow { eater: :dog, meal: :homework })
+  _ = chart.add(Arrow { eater: :vacuum, meal: :sock })
+  _ = chart.add(Arrow { eater: guest, meal: left[1] })
+  _ = chart.add(if rng.chance(0.5) { last_link } else { last_link.reversed() })
+  Position(chart, scatter(edit rng, home, left + [guest] + right))
+}
+
+fn scatter(edit rng: Rng, home: House, cast: [Thing]) -> Places {
+  var free = List<Tile>()
+  for tile, square in home.squares {
+    if square.ground == :clear and tile != home.doormat { free.push(tile) }
+  }
+
+  var places = Places()
+  for at, tile in rng.sample(free, cast.size) { places.put_on_floor(cast[at], tile) }
+  places
+}
