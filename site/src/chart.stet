@@ -23,6 +23,8 @@ pub fn Chart.lets_eat(self, eater: Thing, meal: Thing) -> Bool {
 
 // Returns false if the arrow points at its own tail, or joins two things that are joined already.
 pub fn Chart.add(edit self, arrow: Arrow) -> Bool {
+  spec is_joined = old @lets_eat(arrow.eater, arrow.meal) or old @lets_eat(arrow.meal, arrow.eater)
+  claim result == (arrow.eater != arrow.meal and not is_joined)
   claim @arrows == if result { old @arrows + [arrow] } else { old @arrows }
 
   if arrow.eater == arrow.meal or @arrows.has(arrow) or @arrows.has(arrow.reversed()) {

@@ -1,7 +1,7 @@
 // What each thing chases, and the step that it takes.
 import ./chart { Chart }
 import ./places { Place, Places }
-import ./routes { Routes }
+import ./routes { Routes, can_walk }
 import ./things { Thing }
 
 // This is none unless the chart allows the meal, both are on the floor, and there's a way to it.
@@ -12,6 +12,14 @@ pub fn distance_to_meal(
   eater: Thing,
   meal: Thing,
 ) -> Size? {
+  claim every steps: Size {
+    (result is some(least) and least <= steps)
+      == (chart.lets_eat(eater, meal)
+        and places.get(eater) is some(:floor(start))
+        and places.get(meal) is some(:floor(end))
+        and can_walk(routes.home, eater, start, end, steps))
+  }
+
   from = try places.floor_tile(eater)
   goal = try places.floor_tile(meal)
   if chart.lets_eat(eater, meal) { routes.distance(eater, from, goal) } else { none }
@@ -53,6 +61,16 @@ pub fn nearest_meal(routes: Routes, chart: Chart, places: Places, eater: Thing) 
 
 // Where a thing is after its step. One that's swallowed, or has nothing to chase, stays as it is.
 pub fn place_after_step(routes: Routes, chart: Chart, places: Places, thing: Thing) -> Place? {
+  // A chaser ends up one step nearer to its meal's tile, unless it's there already.
+  claim if nearest_meal(routes, chart, places, thing) is some(meal) {
+    distance_to_meal(routes, chart, places, thing, meal) is some(steps)
+      and places.floor_tile(meal) is some(goal)
+      and result is some(:floor(to))
+      and routes.distance(thing, to, goal) == max(steps - 1, 0)
+  } else {
+    result == places.get(thing)
+  }
+
   from = places.floor_tile(thing) else return places.get(thing)
   meal = nearest_meal(routes, chart, places, thing) else return places.get(thing)
   goal = places.floor_tile(meal) else panic("a meal that's being chased is on the floor")

@@ -50,6 +50,11 @@ pub fn House.step(self, walker: Thing, from: Tile, direction: Direction) -> Tile
     (column_of(to) - column_of(from)).abs() + (row_of(to) - row_of(from)).abs() == 1
   }
 
+  // Nothing walks into the furniture or out of the house, and the homework never gets its feet wet.
+  claim if result is some(to) {
+    @squares[to].ground == :clear or (@squares[to].ground == :puddle and walker != :homework)
+  }
+
   to = try neighbor(from, direction)
   edge = match direction {
     :up => @squares[to].below

@@ -54,6 +54,10 @@ pub fn Position.after(self, routes: Routes, link: Size) -> Position {
     }
   }
 
+  // Only a thing that met its eater is swallowed, and none that did is left on the floor with it.
+  claim is_fairly_fed(result.chart, freed, step_all(routes, result.chart, freed), result.places)
+  claim every eater: Thing { has_finished(result.chart, freed, result.places, eater) }
+
   var chart = copy @chart
   chart.reverse(link)
   before = pop_out(@places, @chart.arrows[link])
