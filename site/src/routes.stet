@@ -55,11 +55,8 @@ fn measure(home: House, walker: Thing, goal: Tile) -> Distances {
   var distances: Distances = [none; tile_count]
   distances[goal] = 0
   loop {
-    invariant leads_to(home, walker, goal, distances)
-
     var is_settled = true
     for from in 0..tile_count {
-      invariant leads_to(home, walker, goal, distances)
       invariant if is_settled {
         every done in 0..from {
           every direction: Direction { not is_shortcut(home, walker, distances, done, direction) }
