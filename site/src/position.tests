@@ -66,3 +66,14 @@ test "a thing pops all the way out to the floor, even if its eater has been eate
   expect places.floor_tile(:homework) == tile_named("a1")
   expect places.holder(:dog) == Thing.vacuum
 }
+
+test "when two eaters reach one meal, the earlier in pecking order gets it" {
+  places = play("vacuum > sock, dog > sock", "vacuum a1, sock b1, dog c1", [2]).places
+  expect places.holder(:sock) == Thing.dog
+}
+
+test "homework that's eaten as it reaches the mat isn't handed in" {
+  position = play("dog > homework, homework > sock", "homework b1, dog d1, sock f1", [2])
+  expect position.places.tile_under(:homework) == corridor.home.doormat
+  expect not position.is_won(corridor.home)
+}

@@ -1,6 +1,6 @@
 import test_tabs { BrowserTab, css, open_tab }
 
-import ./helpers { reverse_arrows, tally }
+import ./helpers { choose_level, reverse_arrows, tally }
 
 with test_tabs
 
@@ -52,4 +52,19 @@ test "the roster says what everything is doing" {
     "Vacuum is inside the sock",
     "Sock has nothing to chase",
   ]
+}
+
+test "an arrowhead sits on the edge that the next step crosses" {
+  tab = open_tab("/")
+  expect tab.attribute(css(".first-step[data-thing=dog]"), "transform")
+    == "translate(357.0 100.0) rotate(90)"
+  expect tab.attribute(css(".first-step[data-thing=vacuum]"), "transform")
+    == "translate(100.0 243.0) rotate(0)"
+}
+
+test "a thing that's cut off from its meal says so, and has no trail" {
+  tab = open_tab("/")
+  choose_level(tab, "Who left the bath on?")
+  expect tab.texts(css(".roster li")).has("Vacuum can't reach a meal")
+  expect trail(tab, "vacuum") is none
 }

@@ -32,8 +32,10 @@ pub view FirstStep(pursuit: Pursuit) {
       Point { ..edge, x: from.x }
     }
     <path
+      class="first-step"
+      data-thing={pursuit.eater.name}
       d="M11 0L-8-12l4 12-4 12z"
-      transform="translate({crossing.svg()}) rotate({from.degrees_to(to)})"
+      transform="translate({crossing.svg()}) rotate({from.degrees_to(to).to_fixed(0)})"
       fill={color_of(pursuit.eater)}
       stroke="#fff"
       stroke-width="2"
