@@ -10,6 +10,7 @@
 
 h2 { margin: 0; font: 600 1.05rem var(--font-hand); color: inherit }
 p { display: grid; place-content: center; min-height: 2.6em; margin: 0; font-size: 0.9rem; line-height: 1.3 }
+.advice { color: #ffd447; font-weight: 700 }
 svg { display: block; width: 100%; touch-action: manipulation; user-select: none }
 
 .arrow { cursor: pointer; outline: none; -webkit-tap-highlight-color: transparent }
@@ -36,5 +37,5 @@ text { fill: #27493f; font-size: 13px; font-weight: 800; text-anchor: middle }
 @media (max-width: 760px) {
   .chalkboard { padding: 0.3rem; border-width: 6px }
   h2 { font-size: 0.9rem }
-  svg { max-height: max(26svh, 170px) }
+  svg { max-height: max(24svh, 170px) }
 }

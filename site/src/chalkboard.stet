@@ -51,7 +51,7 @@ pub view Chalkboard() {
         <ChalkArrow link={link} arrow={arrow} cast={@cast}/>
       }
     </svg>
-    <p role="status">{@caption}</p>
+    <p role="status" class.advice={hints.advice == @caption}>{@caption}</p>
   </section>
 }
 

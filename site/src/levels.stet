@@ -29,7 +29,7 @@ fn start(places: Str, more_arrows: [Str]) -> Position {
 pub const term: List<Level> = [
   Level {
     title: "The usual excuse",
-    tip: "The dog is sitting on the doormat. Turn its arrow around, and the homework will go after it. Then use the other arrow to pass the time.",
+    tip: "The homework has to reach the doormat, where the dog is. Reverse arrow 1, and it will chase the dog. Then use arrow 2 to pass the time.",
     home: homes.cottage,
     start: start("homework b2, dog d1, sock d3, vacuum a3", []),
     par: 3,

@@ -1,6 +1,7 @@
 .report { width: min(62rem, 100vw - 1.5rem); max-width: none }
 header { display: flex; align-items: start; justify-content: space-between }
 footer { display: flex; flex-wrap: wrap; align-items: center; justify-content: end; gap: 0.5rem 1rem; margin-top: 1rem }
+footer p { margin: 0 }
 h2 { font: 800 1.5rem var(--font-heading) }
 h3 { margin: 0.9rem 0 0; font-size: 0.95rem }
 .week { display: grid; grid-template-columns: repeat(auto-fit, minmax(9.2rem, 1fr)); gap: 0.5rem; margin-top: 0.3rem }

@@ -1,7 +1,7 @@
 .stage { display: block; width: 100%; max-height: max(100svh - 17rem, 20rem); user-select: none }
 
 @media (max-width: 760px) {
-  .stage { max-height: max(39svh, 15rem) }
+  .stage { max-height: max(37svh, 15rem) }
 }
 
 .burst {

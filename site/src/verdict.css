@@ -17,6 +17,11 @@ footer { display: flex; flex-wrap: wrap; justify-content: end; gap: 0.5rem; marg
   rotate: -10deg;
 }
 
+@media (max-width: 440px) {
+  footer button { flex: 1 }
+  footer .ghost { flex-basis: 100% }
+}
+
 @media (prefers-reduced-motion: no-preference) {
   .grade { animation: stamp 0.35s 0.15s ease-in both }
 }
