@@ -44,3 +44,11 @@ test "no verdict arrives for a win that the player has already left" {
   wait(5s)
   expect not tab.is_visible("Handed in!")
 }
+
+test "a win that's one over par gets an A" {
+  tab = open_tab("/")
+  choose_level(tab, "Moving target")
+  reverse_arrows(tab, [3, 1, 2, 2, 2])
+  wait(1s)
+  expect tab.texts(css(".grade")) == ["A"] and tab.is_visible("5 reversals, and par is 4.")
+}
