@@ -1,3 +1,4 @@
+// The page: the house on one side, the chart on the other, and whichever dialog is open.
 import icons { Icon }
 import widgets/toasts
 import widgets/tooltips
