@@ -45,6 +45,11 @@ pub data House { columns: Int, rows: Int, squares: [Square; tile_count], doormat
 
 // Where one step takes the walker, or none if the way is blocked.
 pub fn House.step(self, walker: Thing, from: Tile, direction: Direction) -> Tile? {
+  // It goes to the next tile that way, whenever the house lets it and at no other time.
+  claim every to: Tile {
+    (result == to) == (lies_toward(from, direction, to) and lets_pass(self, walker, from, to))
+  }
+
   // Nothing jumps, cuts a corner or wraps around the edge of the grid.
   claim if result is some(to) {
     (column_of(to) - column_of(from)).abs() + (row_of(to) - row_of(from)).abs() == 1
@@ -72,4 +77,47 @@ fn can_cross(walker: Thing, edge: Edge) -> Bool {
 
 fn can_enter(walker: Thing, ground: Ground) -> Bool {
   ground == :clear or (ground == :puddle and walker.wades)
+}
+
+// The rest of this file says what a step should be. It shares nothing with the code above, not even
+// the table of things, so that a slip in one can't change both.
+spec fn lies_toward(from: Tile, direction: Direction, to: Tile) -> Bool {
+  match direction {
+    :up => to == from - max_columns
+    :right => to == from + 1 and to % max_columns != 0
+    :down => to == from + max_columns
+    :left => to == from - 1 and from % max_columns != 0
+  }
+}
+
+spec fn lets_pass(home: House, walker: Thing, from: Tile, to: Tile) -> Bool {
+  fits = match edge_between(home, from, to) {
+    :open => true
+    :wall => false
+    :flap => walker is :homework | :sock | :cat | :sandwich | :duck
+  }
+
+  fits and match home.squares[to].ground {
+    :clear => true
+    :puddle => walker is :dog | :sock | :duck | :grandpa
+    :furnished(_) | :outdoors => false
+  }
+}
+
+// The edge between two neighbors is the same from either side.
+spec fn edge_between(home: House, one: Tile, other: Tile) -> Edge {
+  first = home.squares[min(one, other)]
+  if (one - other).abs() == 1 { first.right } else { first.below }
+}
+
+// No wall or flap is one-way.
+pub proof fn a_step_can_be_taken_back(
+  home: House,
+  walker: Thing,
+  from: Tile,
+  direction: Direction,
+) {
+  claim if home.squares[from].ground == :clear and home.step(walker, from, direction) is some(to) {
+    any back: Direction { home.step(walker, to, back) == from }
+  }
 }
