@@ -71,6 +71,13 @@ pub fn place_after_step(routes: Routes, chart: Chart, places: Places, thing: Thi
     result == places.get(thing)
   }
 
+  // It gets there by one step that the house allows, which is the first of any that are as good.
+  claim if nearest_meal(routes, chart, places, thing) is some(meal) {
+    places.floor_tile(thing) is some(from)
+      and places.floor_tile(meal) is some(goal)
+      and result == Place.floor(routes.step_toward(thing, from, goal))
+  }
+
   from = places.floor_tile(thing) else return places.get(thing)
   meal = nearest_meal(routes, chart, places, thing) else return places.get(thing)
   goal = places.floor_tile(meal) else panic("a meal that's being chased is on the floor")

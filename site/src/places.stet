@@ -29,10 +29,14 @@ pub fn Places.get(self, thing: Thing) -> Place? { @by_thing.get(thing) }
 pub fn Places.things(self) -> List<Thing> { @by_thing.keys() }
 
 pub fn Places.floor_tile(self, thing: Thing) -> Tile? {
+  claim every tile: Tile { (result == tile) == (@get(thing) == Place.floor(tile)) }
+
   if @get(thing) is some(:floor(tile)) { tile } else { none }
 }
 
 pub fn Places.holder(self, thing: Thing) -> Thing? {
+  claim every other: Thing { (result == other) == (@get(thing) == Place.inside(other)) }
+
   if @get(thing) is some(:inside(holder)) { holder } else { none }
 }
 
@@ -52,6 +56,12 @@ pub fn Places.tile_under(self, thing: Thing) -> Tile? {
   match try @get(thing) {
     :floor(tile) => tile
     :inside(holder) => @tile_under(holder)
+  }
+}
+
+pub proof fn swallowed_things_ride_along(places: Places, thing: Thing) {
+  claim if places.holder(thing) is some(holder) {
+    places.tile_under(thing) == places.tile_under(holder)
   }
 }
 

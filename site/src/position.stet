@@ -2,7 +2,7 @@
 import ./chart { Arrow, Chart }
 import ./chase { place_after_step, step_all }
 import ./house { House }
-import ./places { Places }
+import ./places { Place, Places }
 import ./routes { Routes }
 import ./things { Thing }
 
@@ -24,13 +24,18 @@ pub fn Position.new(chart: Chart, places: Places) -> Position {
 }
 
 // It doesn't count if the homework is inside something. The teacher won't accept a dog.
-pub fn Position.is_won(self, home: House) -> Bool { @places.floor_tile(:homework) == home.doormat }
+pub fn Position.is_won(self, home: House) -> Bool {
+  claim result == (@places.get(:homework) == Place.floor(home.doormat))
+
+  @places.floor_tile(:homework) == home.doormat
+}
 
 // One move: an arrow turns around, whatever it held in pops out, everything steps, and then eats.
 pub fn Position.after(self, routes: Routes, link: Size) -> Position {
   require link < @chart.arrows.size
   spec arrow = @chart.arrows[link]
   spec freed = pop_out(@places, arrow)
+  spec stepped = step_all(routes, result.chart, freed)
 
   // Exactly one arrow is reversed.
   claim result.chart.arrows == @chart.arrows.with_item_at(link, arrow.reversed())
@@ -55,8 +60,13 @@ pub fn Position.after(self, routes: Routes, link: Size) -> Position {
   }
 
   // Only a thing that met its eater is swallowed, and none that did is left on the floor with it.
-  claim is_fairly_fed(result.chart, freed, step_all(routes, result.chart, freed), result.places)
+  claim is_fairly_fed(result.chart, freed, stepped, result.places)
   claim every eater: Thing { has_finished(result.chart, freed, result.places, eater) }
+
+  // Things eat in pecking order, so a meal that two reach together goes to the earlier.
+  claim every eater: Thing {
+    had_its_turn(result.chart, freed, stepped, result.places, eater)
+  }
 
   var chart = copy @chart
   chart.reverse(link)
@@ -84,6 +94,12 @@ pub fn pop_out(places: Places, arrow: Arrow) -> Places {
 
 // Two things on the floor meet if they're on one tile, or ran head-on into each other's tiles.
 fn have_met(before: Places, now: Places, one: Thing, other: Thing) -> Bool {
+  claim result
+    == (now.get(one) is some(:floor(_))
+      and now.get(other) is some(:floor(_))
+      and (now.get(one) == now.get(other)
+        or (now.get(one), now.get(other)) == (before.get(other), before.get(one))))
+
   here = now.floor_tile(one) else return false
   there = now.floor_tile(other) else return false
   here == there or (before.floor_tile(one) == there and before.floor_tile(other) == here)
@@ -106,16 +122,43 @@ spec fn has_finished(chart: Chart, before: Places, fed: Places, eater: Thing) ->
   }
 }
 
+// An eater that's swallowed by one that's earlier in pecking order eats nothing on this move. Any
+// other gets each meal that it met, unless an earlier one has.
+spec fn had_its_turn(
+  chart: Chart,
+  before: Places,
+  stepped: Places,
+  fed: Places,
+  eater: Thing,
+) -> Bool {
+  every meal: Thing {
+    if fed.holder(eater) is some(captor) and Int(captor) < Int(eater) {
+      if fed.holder(meal) == eater { stepped.holder(meal) == eater }
+    } else if chart.lets_eat(eater, meal) and have_met(before, stepped, eater, meal) {
+      fed.holder(meal) is some(winner) and Int(winner) <= Int(eater)
+    }
+  }
+}
+
 // Things eat in pecking order, and one that has been swallowed misses its turn.
 fn feed_all(chart: Chart, before: Places, stepped: Places) -> Places {
   claim is_fairly_fed(chart, before, stepped, result)
   claim every eater: Thing { has_finished(chart, before, result, eater) }
+  claim every eater: Thing { had_its_turn(chart, before, stepped, result, eater) }
 
   var fed = copy stepped
   for at, eater in Thing.all {
     invariant is_fairly_fed(chart, before, stepped, fed)
     invariant every earlier: Thing {
       if Int(earlier) < at { has_finished(chart, before, fed, earlier) }
+    }
+
+    invariant every earlier: Thing {
+      if Int(earlier) < at { had_its_turn(chart, before, stepped, fed, earlier) }
+    }
+
+    invariant every meal: Thing {
+      fed.get(meal) == stepped.get(meal) or (fed.holder(meal) is some(winner) and Int(winner) < at)
     }
 
     feed(chart, before, edit fed, eater)
@@ -126,9 +169,16 @@ fn feed_all(chart: Chart, before: Places, stepped: Places) -> Places {
 
 fn feed(chart: Chart, before: Places, edit fed: Places, eater: Thing) {
   claim is_fairly_fed(chart, before, old fed, fed) and has_finished(chart, before, fed, eater)
+  claim every meal: Thing {
+    fed.get(meal) == (old fed).get(meal) or fed.holder(meal) == eater
+  }
 
   for at, arrow in chart.arrows {
     invariant is_fairly_fed(chart, before, old fed, fed)
+    invariant every meal: Thing {
+      fed.get(meal) == (old fed).get(meal) or fed.holder(meal) == eater
+    }
+
     invariant every done in chart.arrows[..at] {
       not (done.eater == eater and have_met(before, fed, eater, done.meal))
     }

@@ -1,5 +1,5 @@
 // The shortest ways through a house.
-import ./house { Direction, House, Tile, tile_count }
+import ./house { Direction, House, Tile, max_columns, tile_count }
 import ./things { Thing }
 
 // This is what "reachable" means: the walker can get to the goal in at most this many steps.
@@ -157,6 +157,13 @@ pub fn Routes.step_toward(self, walker: Thing, from: Tile, goal: Tile) -> Tile {
     result == from
   }
 
+  // Of the steps that bring it nearer, it takes the first of up, right, down and left.
+  claim every direction: Direction {
+    if @home.step(walker, from, direction) is some(next) and @is_nearer(walker, next, from, goal) {
+      preference(from, result) <= preference(from, next)
+    }
+  }
+
   steps = @distance(walker, from, goal) else return from
   for direction in Direction.all {
     next = @home.step(walker, from, direction) else continue
@@ -164,4 +171,17 @@ pub fn Routes.step_toward(self, walker: Thing, from: Tile, goal: Tile) -> Tile {
   }
 
   from
+}
+
+spec fn Routes.is_nearer(self, walker: Thing, one: Tile, other: Tile, goal: Tile) -> Bool {
+  @distance(walker, one, goal) is some(near)
+    and @distance(walker, other, goal) is some(far)
+    and near < far
+}
+
+// This goes by where the tiles are, so it doesn't depend on the order that Direction is written in.
+spec fn preference(from: Tile, to: Tile) -> Int {
+  if to == from - max_columns { return 1 }
+  if to == from + 1 { return 2 }
+  if to == from + max_columns { 3 } else { 4 }
 }

@@ -9,3 +9,8 @@ pub table Thing | title: Str | fits_flaps: Bool | wades: Bool {
   duck          | "Duck"     | true             | true
   grandpa       | "Grandpa"  | false            | true
 }
+
+// Ties are settled by comparing the rows' numbers, so moving a row would change the rules.
+pub proof fn pecking_order_is_fixed() {
+  claim Thing.all == [:homework, :dog, :vacuum, :sock, :cat, :sandwich, :duck, :grandpa]
+}
