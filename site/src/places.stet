@@ -65,6 +65,19 @@ pub proof fn swallowed_things_ride_along(places: Places, thing: Thing) {
   }
 }
 
+// This leaves out the order that things were put in the house, and the order that they ate in.
+pub spec fn Places.is_same_as(self, other: Places) -> Bool {
+  every thing: Thing { @get(thing) == other.get(thing) }
+}
+
+pub proof fn same_places_have_same_tiles(one: Places, other: Places, thing: Thing) {
+  require one.is_same_as(other)
+  claim one.tile_under(thing) == other.tile_under(thing)
+  decreases time_since_meal(one.eaters, thing)
+
+  if one.holder(thing) is some(holder) { same_places_have_same_tiles(one, other, holder) }
+}
+
 pub fn Places.put_on_floor(edit self, thing: Thing, tile: Tile) {
   claim @get(thing) == Place.floor(tile)
   claim every other: Thing { other == thing or @get(other) == (old self).get(other) }

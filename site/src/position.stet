@@ -1,10 +1,12 @@
 // A moment in the game, and the move that leads to the next one.
 import ./chart { Arrow, Chart }
-import ./chase { place_after_step, step_all }
+import ./chase { distance_to_meal, nearest_meal, place_after_step, step_all }
 import ./house { House }
-import ./places { Place, Places }
+import ./places { Place, Places, same_places_have_same_tiles }
 import ./routes { Routes }
 import ./things { Thing }
+
+part proofs/position
 
 pub type Position { pub readonly chart: Chart, pub readonly places: Places }
   claim only_holds_meals(@chart, @places)
@@ -187,4 +189,39 @@ fn feed(chart: Chart, before: Places, edit fed: Places, eater: Thing) {
       fed.swallow(eater, arrow.meal)
     }
   }
+}
+
+pub spec fn Position.is_same_as(self, other: Position) -> Bool {
+  @chart.arrows == other.chart.arrows and @places.is_same_as(other.places)
+}
+
+// The same things are in the house and the same pairs are joined, as they are all through a game.
+pub spec fn Position.is_same_game(self, other: Position) -> Bool {
+  @chart.arrows.size == other.chart.arrows.size
+    and every link, arrow in @chart.arrows {
+      other.chart.arrows[link] == arrow or other.chart.arrows[link] == arrow.reversed()
+    }
+    and every thing: Thing {
+      (@places.get(thing) is none) == (other.places.get(thing) is none)
+    }
+}
+
+// A move depends on the chart and on where things are, and not on how they came to be so.
+pub proof fn same_positions_move_alike(routes: Routes, one: Position, other: Position, link: Size) {
+  require one.is_same_as(other) and link < one.chart.arrows.size
+  claim one.after(routes, link).is_same_as(other.after(routes, link))
+
+  arrow = one.chart.arrows[link]
+  same_places_have_same_tiles(one.places, other.places, arrow.meal)
+  (freed, other_freed) = (pop_out(one.places, arrow), pop_out(other.places, arrow))
+  prove freed.is_same_as(other_freed)
+  (next, other_next) = (one.after(routes, link), other.after(routes, link))
+  prove next.chart == other_next.chart
+  chart = next.chart
+  same_places_step_alike(routes, chart, freed, other_freed)
+  (stepped, other_stepped) = (step_all(routes, chart, freed), step_all(routes, chart, other_freed))
+  same_places_feed_alike(
+    chart, freed, other_freed, stepped, other_stepped, next.places, other_next.places,
+    Thing.all.size,
+  )
 }

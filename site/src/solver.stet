@@ -1,8 +1,7 @@
 // Finds the fewest reversals that win, by trying every position in order of its distance.
-import ./house { tile_count }
+import ./fingerprint { fingerprint }
 import ./position { Position }
 import ./routes { Routes }
-import ./things { Thing }
 
 pub type Outlook = wins_by(links: List<Size>) | dead_end | unknown
 
@@ -41,24 +40,4 @@ fn Search.links_to(self, visit: Size) -> List<Size> {
 pub fn solve(routes: Routes, start: Position, budget: Int) -> Outlook {
   var search = Search(start)
   search.explore(routes, budget)
-}
-
-// A number that's different for each position of one game. It has a digit for each arrow and thing.
-fn fingerprint(position: Position) -> Int {
-  var number = 0
-  for arrow in position.chart.arrows {
-    number = number * 2 + if Int(arrow.eater) < Int(arrow.meal) { 0 } else { 1 }
-  }
-
-  for thing in Thing.all {
-    place = position.places.get(thing) else continue
-    digit = match place {
-      :floor(tile) => Int(tile)
-      :inside(holder) => tile_count + Int(holder)
-    }
-
-    number = number * (tile_count + Thing.all.size) + digit
-  }
-
-  number
 }

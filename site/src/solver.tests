@@ -1,6 +1,7 @@
 import ./blueprint { build }
 import ./places { Places }
 import ./setup { read_chart, read_places }
+import ./things { Thing }
 
 const hall = Routes(build("""
   +--+--+--+--+--+--+
