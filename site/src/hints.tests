@@ -44,3 +44,27 @@ test "a dead end is pointed out without asking, until it's undone" {
   tab.click("Undo")
   expect not tab.is_visible(dead_end)
 }
+
+test "a hint that runs out of patience says so, and doesn't call it a dead end" {
+  set_time_limit(300s)
+  tab = open_tab("/")
+  choose_level(tab, "The final exam")
+  reverse_arrows(tab, [2, 3, 3])
+  expect tab.is_visible("Pick an arrow to turn it around.")
+  tab.click("Hint")
+  wait(2s)
+  expect tab.is_visible("I can't find a way from here. Undo a few moves, and ask again.")
+  expect tab.count(css(".suggested")) == 0
+  tab.click("Undo")
+  expect tab.is_visible("Pick an arrow to turn it around.")
+}
+
+test "a dead end that's too large to spot unasked is found by a hint" {
+  tab = open_tab("/")
+  choose_level(tab, "Pass the parcel")
+  reverse_arrows(tab, [2, 1])
+  expect not tab.is_visible(dead_end)
+  tab.click("Hint")
+  wait(2s)
+  expect tab.is_visible(dead_end) and tab.count(css(".suggested")) == 0
+}
