@@ -43,11 +43,11 @@ pub fn ask() {
 task look_ahead {
   restart on game.revision, @is_asked
 
-  var search = Search(game.current.position)
+  var search = Search(game.ways, game.current.position)
   slices = if @is_asked { long_slices } else { brief_slices }
   for _ in 0..slices {
     await sleep(1ms)
-    found = search.explore(game.ways, positions_per_slice)
+    found = search.explore(positions_per_slice)
     if found == :unknown { continue }
     @finding = (game.revision, found)
     return

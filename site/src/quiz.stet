@@ -7,6 +7,7 @@ import ./homes
 import ./house { House, Tile }
 import ./levels { Level }
 import ./places { Places }
+import ./plays { is_shortest_win }
 import ./position { Position }
 import ./routes { Routes }
 import ./solver { solve }
@@ -18,6 +19,11 @@ const least_par = 5
 const search_budget = 600
 
 pub fn pop_quiz(number: Int) -> Level {
+  // Every quiz can be won, and its par is the fewest reversals that do it.
+  claim any links: List<Size> {
+    is_shortest_win(Routes(result.home), result.start, links) and links.size == result.par
+  }
+
   var rng = random.new(number)
   choices = [homes.bungalow, homes.cat_house, homes.flooded_house, homes.manor]
   routes = Routes(choices[rng.below(choices.size)])

@@ -1,5 +1,11 @@
+import random { Rng }
+
 import ./blueprint { build }
-import ./places { Places }
+import ./chart { Arrow, Chart }
+import ./homes
+import ./house { House, Tile }
+import ./levels { term }
+import ./places { Place, Places }
 import ./setup { read_chart, read_places }
 import ./things { Thing }
 
@@ -11,7 +17,7 @@ const hall = Routes(build("""
   +--+--+--+--+--+--+
   """))
 
-fn outlook(places: Str, budget: Int) -> Outlook {
+fn outlook(places: Str, budget: Size) -> Outlook {
   solve(hall, Position(read_chart("dog > homework, vacuum > sock"), read_places(places)), budget)
 }
 
@@ -46,4 +52,76 @@ test "a solution wins, and trying everything finds none shorter" (tiles: [HallTi
   expect not can_win_within(position, links.size - 1)
   for link in links { position = position.after(hall, link) }
   expect position.is_won(hall.home)
+}
+
+// The fewest reversals that win, up to a limit. It has no fingerprints, and only forgets a position
+// that's listed twice after the same number of moves.
+fn fewest_by_layers(routes: Routes, start: Position, limit: Size) -> Size? {
+  var layer: List<Position> = [start]
+  for moves in 0..=limit {
+    if layer.any(position => position.is_won(routes.home)) { return moves }
+    if moves == limit { break }
+    var next = Map<(List<Arrow>, List<Place?>), Position>()
+    for position in layer {
+      for link in 0..position.chart.arrows.size {
+        moved = position.after(routes, link)
+        next[(moved.chart.arrows, Thing.all.map(thing => moved.places.get(thing)))] = moved
+      }
+    }
+
+    layer = next.values()
+  }
+
+  none
+}
+
+test "a search without fingerprints finds each level's par too" {
+  set_time_limit(120s)
+  level = term[each(0..term.size)]
+  expect fewest_by_layers(Routes(level.home), level.start, level.par) == level.par
+}
+
+// Anything from two things to all eight, on any tiles that aren't furnished, with up to five
+// arrows.
+fn random_start(edit rng: Rng, home: House) -> Position {
+  cast = [Thing.homework] + rng.sample(Thing.all[1..], 1 + rng.below(7))
+  var free = List<Tile>(), places = Places(), chart = Chart()
+  for tile, square in home.squares {
+    if square.ground is :clear | :puddle { free.push(tile) }
+  }
+
+  for thing in cast { places.put_on_floor(thing, free[rng.below(free.size)]) }
+  _ = chart.add(Arrow { eater: cast[1], meal: :homework })
+  for _ in 0..4 {
+    _ = chart.add(Arrow { eater: cast[rng.below(cast.size)], meal: cast[rng.below(cast.size)] })
+  }
+
+  Position(chart, places)
+}
+
+const real_routes =
+  [homes.bungalow, homes.cat_house, homes.flooded_house, homes.manor].map(home => Routes(home))
+
+test "among walls, flaps and puddles, a search in slices agrees with a plain one" (seed: u32) {
+  set_time_limit(120s)
+  var rng = random.new(seed)
+  routes = real_routes[rng.below(real_routes.size)]
+  var position = random_start(edit rng, routes.home)
+  fewest = fewest_by_layers(routes, position, 4)
+
+  // No more than 156 positions are under four moves away, so this is enough to find any such win.
+  var search = Search(routes, position), found = Outlook.unknown
+  for _ in 0..60 {
+    if found == :unknown { found = search.explore(3) }
+  }
+
+  expect found == solve(routes, position, 180)
+  :wins_by(links) = found else {
+    expect fewest is none
+    return
+  }
+
+  expect fewest == if links.size <= 4 { links.size } else { none }
+  for link in links { position = position.after(routes, link) }
+  expect position.is_won(routes.home)
 }
