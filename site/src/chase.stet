@@ -91,6 +91,7 @@ pub fn step_all(routes: Routes, chart: Chart, places: Places) -> Places {
   }
 
   claim every thing: Thing { result.holder(thing) == places.holder(thing) }
+  claim result.things() == places.things()
 
   var next = copy places
   for at, thing in Thing.all {

@@ -1,6 +1,6 @@
 import test_tabs { css, open_tab, wait }
 
-import ./helpers { drawn_on, reverse_arrows, tally }
+import ./helpers { choose_level, drawn_on, is_drawn_swallowed, reverse_arrows, tally }
 
 with test_tabs
 
@@ -32,4 +32,24 @@ test "popping out and swallowing are each announced, briefly" {
   expect tab.count(css(".burst.pop")) == 1 and tab.count(css(".burst.gulp")) == 1
   wait(1s)
   expect tab.count(css(".burst")) == 0
+}
+
+test "a move is shown in its three parts: popping out, stepping, and then swallowing" {
+  tab = open_tab("/")
+  choose_level(tab, "Doggy bag")
+  reverse_arrows(tab, [2, 2])
+  expect is_drawn_swallowed(tab, "homework")
+
+  // The homework pops out on d3, the vacuum steps toward the dog, and the homework bites back.
+  var seen: List<Text> = []
+  tab.click("Reverse: Dog eats Homework")
+  for _ in 0..12 {
+    now = ["homework", "dog", "vacuum"]
+      .map(thing => if is_drawn_swallowed(tab, thing) { "inside" } else { drawn_on(tab, thing) })
+      .join(" ")
+    if seen.last() != now { seen.push(now) }
+    wait(75ms)
+  }
+
+  expect seen == ["d3 d3 b1", "d3 d3 c1", "d3 inside c1"]
 }

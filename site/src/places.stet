@@ -42,6 +42,8 @@ pub fn Places.holder(self, thing: Thing) -> Thing? {
 
 // What's directly inside the holder, in pecking order.
 pub fn Places.contents(self, holder: Thing) -> List<Thing> {
+  claim every thing: Thing { result.has(thing) == (@holder(thing) == holder) }
+
   Thing.all.filter(thing => @holder(thing) == holder)
 }
 
@@ -81,6 +83,7 @@ pub proof fn same_places_have_same_tiles(one: Places, other: Places, thing: Thin
 pub fn Places.put_on_floor(edit self, thing: Thing, tile: Tile) {
   claim @get(thing) == Place.floor(tile)
   claim every other: Thing { other == thing or @get(other) == (old self).get(other) }
+  claim if (old self).get(thing) is not none { @things() == (old self).things() }
 
   @by_thing[thing] = :floor(tile)
 }
@@ -89,6 +92,7 @@ pub fn Places.swallow(edit self, eater: Thing, meal: Thing) {
   proved require eater != meal and @floor_tile(eater) is not none
   claim @get(meal) == Place.inside(eater)
   claim every other: Thing { other == meal or @get(other) == (old self).get(other) }
+  claim if (old self).get(meal) is not none { @things() == (old self).things() }
 
   @by_thing[meal] = :inside(eater)
   @eaters = proof_only(@eaters + [eater])

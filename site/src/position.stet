@@ -47,6 +47,9 @@ pub fn Position.after(self, routes: Routes, link: Size) -> Position {
     (result.places.get(thing) is none) == (@places.get(thing) is none)
   }
 
+  // They stay in one order, which the chart's seats and the animation go by.
+  claim result.places.things() == @places.things()
+
   // A swallowed thing stays inside its eater, unless theirs is the arrow that turned back.
   claim every meal: Thing {
     if @places.holder(meal) is some(eater) {
@@ -86,6 +89,8 @@ pub fn pop_out(places: Places, arrow: Arrow) -> Places {
     }
   }
 
+  claim result.things() == places.things()
+
   var next = copy places
   if places.holder(arrow.meal) == arrow.eater and places.tile_under(arrow.meal) is some(tile) {
     next.put_on_floor(arrow.meal, tile)
@@ -108,7 +113,7 @@ fn have_met(before: Places, now: Places, one: Thing, other: Thing) -> Bool {
 }
 
 // Each thing is where it stepped, unless it was swallowed by something that met it and may eat it.
-spec fn is_fairly_fed(chart: Chart, before: Places, stepped: Places, fed: Places) -> Bool {
+pub spec fn is_fairly_fed(chart: Chart, before: Places, stepped: Places, fed: Places) -> Bool {
   every meal: Thing {
     fed.get(meal) == stepped.get(meal)
       or (fed.holder(meal) is some(eater)
@@ -147,6 +152,7 @@ fn feed_all(chart: Chart, before: Places, stepped: Places) -> Places {
   claim is_fairly_fed(chart, before, stepped, result)
   claim every eater: Thing { has_finished(chart, before, result, eater) }
   claim every eater: Thing { had_its_turn(chart, before, stepped, result, eater) }
+  claim result.things() == stepped.things()
 
   var fed = copy stepped
   for at, eater in Thing.all {
@@ -174,6 +180,8 @@ fn feed(chart: Chart, before: Places, edit fed: Places, eater: Thing) {
   claim every meal: Thing {
     fed.get(meal) == (old fed).get(meal) or fed.holder(meal) == eater
   }
+
+  claim fed.things() == (old fed).things()
 
   for at, arrow in chart.arrows {
     invariant is_fairly_fed(chart, before, old fed, fed)
