@@ -1,23 +1,61 @@
 // One try at a level: where things stand, and how they got that way.
 import ./events { Event, events_between }
+import ./levels { Level }
+import ./plays { played, wins }
 import ./position { Position }
 import ./routes { Routes }
 
+// An attempt knows its own level, so whichever one Undo or Redo brings back, its parts still agree.
+// `links` lists the arrows that have been reversed, and only exists for the proof.
 pub type Attempt {
+  pub readonly level: Frozen<Level>,
+  pub readonly routes: Frozen<Routes>,
   pub readonly position: Position,
   pub readonly reversals: Size = 0,
   pub readonly events: List<Event> = [],
+  links: ProofOnly<List<Size>> = proof_only([]),
+}
+  claim @routes.home == @level.home
+  // Just that many reversals lead from the start of the level to this position.
+  claim @reversals == @links.size
+  claim played(@routes, @level.start, @links) is some(end) and identical(end, @position)
+
+pub fn Attempt.new(level: Level) -> Attempt {
+  claim identical(result.level.value, level) and result.reversals == 0 and result.events.is_empty()
+
+  Attempt { level: Frozen.of(level), routes: Frozen.of(Routes(level.home)), position: level.start }
 }
 
-pub fn Attempt.new(start: Position) -> Attempt { Attempt { position: start } }
+pub fn Attempt.is_won(self) -> Bool {
+  claim result == wins(@routes, @level.start, @links)
+
+  @position.is_won(@level.home)
+}
 
 // This is none once the homework has been handed in, or if the chart has no such link.
-pub fn Attempt.after(self, routes: Routes, link: Size) -> Attempt? {
-  claim (result is none) == (@position.is_won(routes.home) or link >= @position.chart.arrows.size)
-  claim if result is some(next) { next.reversals == @reversals + 1 }
+pub fn Attempt.after(self, link: Size) -> Attempt? {
+  claim (result is none) == (@is_won() or link >= @position.chart.arrows.size)
+  claim if result is some(next) {
+    identical(next.level, @level)
+      and identical(next.position, @position.after(@routes, link))
+      and next.reversals == @reversals + 1
+      and next.events == @events + events_between(@position.places, next.position.places)
+  }
 
-  if @position.is_won(routes.home) or link >= @position.chart.arrows.size { return none }
-  position = @position.after(routes, link)
+  if @is_won() or link >= @position.chart.arrows.size { return none }
+  position = @position.after(@routes, link)
   events = @events + events_between(@position.places, position.places)
-  Attempt { position, reversals: @reversals + 1, events }
+  Attempt {
+    ..self,
+    position,
+    reversals: @reversals + 1,
+    events,
+    links: proof_only(@links + [link]),
+  }
+}
+
+pub fn Attempt.restarted(self) -> Attempt {
+  claim identical(result.level, @level) and result.reversals == 0 and result.events.is_empty()
+
+  Attempt { level: @level, routes: @routes, position: @level.start }
 }

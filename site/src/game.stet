@@ -8,11 +8,9 @@ import ./motion
 import ./progress
 import ./pursuits { pursuits_if_reversed, pursuits_in }
 import ./quiz { pop_quiz }
-import ./routes { Routes }
 import ./sound
 
-pub var level = term[progress.first_unfinished else 0]
-pub var current = Attempt(@level.start)
+pub var current = Attempt(term[progress.first_unfinished else 0])
 var history = undo.History<Attempt>.new()
 
 // This goes up at every move, undo or change of level.
@@ -22,8 +20,9 @@ pub var revision = 0
 pub var considered: Size? = none
 pub var shows_verdict = false
 
-pub live ways = Routes(@level.home)
-pub live is_won = @current.position.is_won(@level.home)
+pub live level = @current.level
+pub live ways = @current.routes
+pub live is_won = @current.is_won()
 pub live can_undo = @history.can_undo()
 pub live can_redo = @history.can_redo()
 pub live chases = pursuits_in(@ways, @current.position)
@@ -54,14 +53,13 @@ pub fn consider(link: Size?) {
 pub fn open_level(chosen: Level) {
   motion.halt()
   @history.clear()
-  @level = chosen
-  switch_to(Attempt(chosen.start))
+  switch_to(Attempt(chosen))
 }
 
 pub fn open_quiz() { open_level(pop_quiz(1 + Random.below(99_999))) }
 
 pub fn reverse_link(link: Size) {
-  next = @current.after(@ways, link) else return
+  next = @current.after(link) else return
   motion.play_move(@current.position.places, stages_of_move(@ways, @current.position, link))
   @history.record(@current)
   switch_to(next)
@@ -72,7 +70,7 @@ pub fn reverse_link(link: Size) {
 pub fn start_over() {
   if @current.reversals == 0 { return }
   @history.record(@current)
-  glide_to(Attempt(@level.start))
+  glide_to(@current.restarted())
 }
 
 pub fn undo_step() {

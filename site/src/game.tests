@@ -1,6 +1,10 @@
+import random
 import test_tabs { css, open_tab, wait }
 
 import ./helpers { drawn_on, is_drawn_swallowed, reverse_arrows, tally }
+import ./blueprint { tile_named }
+import ./position { Position }
+import ./routes { Routes }
 
 with test_tabs
 
@@ -64,4 +68,73 @@ test "Enter and Space reverse the arrow that has the focus" {
   tab.press_in("Reverse: Dog eats Homework", "enter")
   tab.press("space")
   expect tally(tab) == "2 reversals" and tab.is_focused("Reverse: Dog eats Homework")
+}
+
+const doggy_bag = term[2]
+const cottage_routes = Routes(doggy_bag.home)
+
+fn replay(links: [Size]) -> Position {
+  var position = copy doggy_bag.start
+  for link in links { position = position.after(cottage_routes, link) }
+  position
+}
+
+// A plain model of a game: each version so far is just the list of moves that stand in it.
+type Versions { all: List<List<Size>> = [[]], now: Size = 0 }
+
+fn Versions.links(self) -> List<Size> { @all[@now] }
+fn Versions.is_won(self) -> Bool { replay(@links()).is_won(doggy_bag.home) }
+
+fn Versions.add(edit self, links: List<Size>) {
+  @all = @all[..@now + 1] + [links]
+  @now += 1
+}
+
+fn Versions.press(edit self, key: Char) {
+  match key {
+    'z' => @now = max(@now - 1, 0)
+    'y' => @now = min(@now + 1, @all.size - 1)
+    'r' => if not @links().is_empty() { @add([]) }
+    else => if not @is_won() { @add(@links() + [Int(key) - Int('1')]) }
+  }
+}
+
+fn random_keys(seed: Int) -> Text {
+  var rng = random.new(seed)
+  List.filled_by(40, _ => ["1", "2", "2", "3", "z", "z", "y", "r"][rng.below(8)]).join("")
+}
+
+// 3122 wins the level, so the first sessions undo, redo and start over around a win.
+test "the count and the house agree with a replay of the moves that stand" {
+  set_time_limit(120s)
+  session = each(
+    "31221zy1rzzz22",
+    "3122rr3122zzy1y",
+    "312zzzzyyyy2r1zz",
+    random_keys(1),
+    random_keys(2),
+    random_keys(3),
+  )
+  tab = open_tab("/")
+  tab.store(:local, "marks", `{"best": {"The usual excuse": 3, "Moving target": 4}}`)
+  tab.reload()
+  tab.set_frame_rate(4)
+  var model = Versions {}
+  for key in session.chars {
+    tab.press("{key}")
+    model.press(key)
+    expect tally(tab) == model.links().size.with_noun("reversal", "reversals")
+    expect tab.is_disabled("Undo") == (model.now == 0)
+    expect tab.is_disabled("Redo") == (model.now == model.all.size - 1)
+    for arrow in replay(model.links()).chart.arrows {
+      expect tab.is_visible("Reverse: {arrow.eater.title} eats {arrow.meal.title}")
+    }
+  }
+
+  wait(2s)
+  places = replay(model.links()).places
+  for thing in places.things() {
+    expect tile_named(drawn_on(tab, thing.name)) == places.tile_under(thing)
+    expect is_drawn_swallowed(tab, thing.name) == (places.holder(thing) is not none)
+  }
 }

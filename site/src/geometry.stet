@@ -33,3 +33,9 @@ pub fn center_of(tile: Tile) -> Point {
     y: F64(row_of(tile) * tile_size + tile_size / 2),
   }
 }
+
+// Whether the point is on the tile, and at least a tenth of a tile from each of its edges.
+pub fn is_well_inside(point: Point, tile: Tile) -> Bool {
+  center = center_of(tile)
+  center.x - 40.0 <= point.x <= center.x + 40.0 and center.y - 40.0 <= point.y <= center.y + 40.0
+}

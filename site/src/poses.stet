@@ -1,15 +1,62 @@
 // Where each thing is drawn, and how large. Nothing is ever hidden: things that share a tile make
 // room for each other, and a swallowed thing shows in a bubble on its eater's belly.
-import ./geometry { Point, center_of, polar }
-import ./places { Places }
+import ./geometry { Point, center_of, is_well_inside, polar, tile_size }
+import ./house { Tile }
+import ./places { Places, swallowed_things_ride_along }
 import ./things { Thing }
+
+pub const bubble_radius = 54.0
+const ring_spots = 24
+
+type Offset = Point where it.x.abs() <= 30.0 and it.y.abs() <= 30.0
+
+// Where each thing stands, in a crowd of each size. The prover can't follow a cosine, so these are
+// worked out by the build, which checks their range.
+const crowd_offsets = List<List<Offset>>.filled_by(Thing.all.size + 1, size => {
+  List<Offset>.filled_by(size, rank => polar(26.0, 0.56 + F64(rank) / F64(size)))
+})
 
 // `depth` is the number of stomachs between the thing and the floor.
 pub data Pose { key thing: Thing, at: Point, scale: F64, depth: Int = 0, holder: Thing? = none }
 
 // One pose for each thing in the house, in the same order.
 pub fn poses_for(places: Places) -> List<Pose> {
-  places.things().map(thing => pose_of(places, thing))
+  claim result.map(pose => pose.thing) == places.things()
+  claim every pose in result { shows_truly(places, pose) }
+
+  var placed = List<Pose>()
+  for thing in Thing.all {
+    invariant every pose in placed { shows_truly(places, pose) }
+
+    if places.floor_tile(thing) is some(tile) { placed.push(standing_pose(places, thing, tile)) }
+  }
+
+  // Bubbles are placed from the outside in, so that each can make room for those before it.
+  var next = 0
+  while next < placed.size {
+    invariant every pose in placed { shows_truly(places, pose) }
+
+    outer = copy placed[next]
+    for meal in places.contents(outer.thing) {
+      invariant every pose in placed { shows_truly(places, pose) }
+
+      placed.push(swallowed_pose(places, meal, outer, placed))
+    }
+
+    next += 1
+  }
+
+  places.things().map(
+    thing => placed.first_where(pose => pose.thing == thing)
+      else panic("every chain of holders ends on the floor")
+  )
+}
+
+// However deep a thing is, it's drawn on the tile that it's really on, with its true holder.
+spec fn shows_truly(places: Places, pose: Pose) -> Bool {
+  pose.holder == places.holder(pose.thing)
+    and places.tile_under(pose.thing) is some(tile)
+    and is_well_inside(pose.at, tile)
 }
 
 // The pose that's part of the way to another. A thing that's on the move hops there.
@@ -23,37 +70,55 @@ pub fn Pose.toward(self, goal: Pose, fraction: F64) -> Pose {
   }
 }
 
-fn pose_of(places: Places, thing: Thing) -> Pose {
-  if places.holder(thing) is some(holder) {
-    swallowed_pose(places, thing, holder)
-  } else {
-    standing_pose(places, thing)
-  }
-}
+fn standing_pose(places: Places, thing: Thing, tile: Tile) -> Pose {
+  claim result.thing == thing and result.holder is none and is_well_inside(result.at, tile)
 
-fn standing_pose(places: Places, thing: Thing) -> Pose {
-  tile = places.floor_tile(thing) else panic("the thing isn't on the floor")
   crowd = Thing.all.filter(other => places.floor_tile(other) == tile)
   if crowd.size == 1 { return Pose { thing, at: center_of(tile), scale: 1.0 } }
-  turns = 0.56 + rank_in(crowd, thing) / F64(crowd.size)
-  Pose { thing, at: center_of(tile).plus(polar(26.0, turns)), scale: 1.0 / F64(crowd.size).sqrt() }
+  offset = crowd_offsets[crowd.size][rank_in(crowd, thing)]
+  Pose { thing, at: center_of(tile).plus(offset), scale: 1.0 / F64(crowd.size).sqrt() }
 }
 
-fn swallowed_pose(places: Places, thing: Thing, holder: Thing) -> Pose {
-  outer = pose_of(places, holder)
-  rank = rank_in(places.contents(holder), thing)
+// A bubble takes the spot on the tile where it covers the least. It tries its holder's rim first,
+// and then a little further out.
+fn swallowed_pose(places: Places, thing: Thing, outer: Pose, placed: [Pose]) -> Pose {
+  proved require shows_truly(places, outer) and places.holder(thing) == outer.thing
+  claim result.thing == thing and shows_truly(places, result)
+
+  proof swallowed_things_ride_along(places, thing)
+  tile = places.tile_under(thing) else panic("the thing isn't in this house")
 
   // A bubble on a bubble shrinks less and sits further out, or it would be too small to make out.
   (reach, turns, shrink) = if outer.depth == 0 { (38.0, 0.11, 0.42) } else { (76.0, 0.46, 0.76) }
-  Pose {
-    thing,
-    at: outer.at.plus(polar(reach * outer.scale, turns + 0.28 * rank)),
-    scale: outer.scale * shrink,
-    depth: outer.depth + 1,
-    holder,
-  }
+  first_turns = turns + 0.28 * F64(rank_in(places.contents(outer.thing), thing))
+  scale = outer.scale * shrink
+  near = ring(outer.at, reach * outer.scale, first_turns)
+  far = ring(outer.at, 1.6 * reach * outer.scale, first_turns)
+  spots = (near + far).filter(spot => is_well_inside(spot, tile))
+  at = spots.min_by(spot => overlap(spot, scale, placed)) else outer.at
+  Pose { thing, at, scale, depth: outer.depth + 1, holder: outer.thing }
 }
 
-fn rank_in(group: [Thing], thing: Thing) -> F64 {
-  F64(group.find(thing) else panic("the thing isn't in that group"))
+fn ring(center: Point, radius: F64, first_turns: F64) -> List<Point> {
+  List.filled_by(
+    ring_spots,
+    spot => center.plus(polar(radius, first_turns + F64(spot) / F64(ring_spots))),
+  )
+}
+
+// How much a bubble would crowd the others. Brushing several counts for less than hiding one.
+fn overlap(at: Point, scale: F64, placed: [Pose]) -> Int {
+  placed.sum(other => {
+    room = if other.depth == 0 {
+      bubble_radius * scale + 12.0 * other.scale
+    } else {
+      0.75 * bubble_radius * (scale + other.scale)
+    }
+
+    (room - at.distance_to(other.at)).to_int_clamped(0, tile_size).pow(2)
+  })
+}
+
+fn rank_in(group: [Thing], thing: Thing) -> Size {
+  group.find(thing) else panic("the thing isn't in that group")
 }

@@ -3,7 +3,7 @@ import ./chase { nearest_meal }
 import ./game
 import ./geometry { Point, center_of }
 import ./motion
-import ./poses { Pose, poses_for }
+import ./poses { Pose, bubble_radius, poses_for }
 import ./position { Position }
 import ./pursuits { Pursuit }
 import ./scenery { Scenery, view_box }
@@ -40,7 +40,13 @@ view Actor(pose: Pose, mood: Mood) {
     transform="translate({pose.at.svg()}) scale({pose.scale.to_fixed(2)})"
   >
     if pose.holder is some(holder) {
-      <circle class="belly" r="54" fill="#ffe3e0" stroke={color_of(holder)} stroke-width="9"/>
+      <circle
+        class="belly"
+        r={bubble_radius}
+        fill="#ffe3e0"
+        stroke={color_of(holder)}
+        stroke-width="9"
+      />
     } else {
       <ellipse cy="39" rx="34" ry="7" fill="#35263b" opacity="0.2"/>
     }

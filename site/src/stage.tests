@@ -1,6 +1,6 @@
 import test_tabs { BrowserTab, css, open_tab }
 
-import ./helpers { choose_level, reverse_arrows, tally }
+import ./helpers { choose_level, drawn_on, reverse_arrows, tally }
 
 with test_tabs
 
@@ -67,4 +67,15 @@ test "a thing that's cut off from its meal says so, and has no trail" {
   choose_level(tab, "Who left the bath on?")
   expect tab.texts(css(".roster li")).has("Vacuum can't reach a meal")
   expect trail(tab, "vacuum") is none
+}
+
+test "a thing that's two stomachs deep is drawn on its carrier's tile" {
+  tab = open_tab("/")
+  (title, numbers, tile) =
+    each(("Moving target", [1, 1, 1, 3, 1][..], "d2"), ("Doggy bag", [1, 1, 3][..], "c2"))
+  choose_level(tab, title)
+  reverse_arrows(tab, numbers)
+  expect tab.texts(css(".roster li"))[2..]
+    == ["Vacuum is inside the dog", "Sock is inside the vacuum"]
+  expect ["dog", "vacuum", "sock"].map(thing => drawn_on(tab, thing)) == [tile, tile, tile]
 }
