@@ -9,12 +9,16 @@ import ./game
 import ./help { Help }
 import ./keys
 import ./note { Note }
+import ./progress
 import ./report_card { ReportCard }
 import ./roster { Roster }
 import ./sound
 import ./sprites { Portrait }
 import ./stage { Stage }
 import ./verdict { Verdict }
+
+// Nothing is saved but the player's results and whether the sound is on.
+claim never uses Storage.set except [progress.record_if_won, sound.toggle]
 
 type Overlay = report | rules
 

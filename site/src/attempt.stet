@@ -32,6 +32,11 @@ pub fn Attempt.is_won(self) -> Bool {
   @position.is_won(@level.home)
 }
 
+// What a saved result says: that this many reversals do win this level.
+pub spec fn Attempt.is_true_win(self) -> Bool {
+  wins(@routes, @level.start, @links) and @links.size == @reversals
+}
+
 // This is none once the homework has been handed in, or if the chart has no such link.
 pub fn Attempt.after(self, link: Size) -> Attempt? {
   claim (result is none) == (@is_won() or link >= @position.chart.arrows.size)

@@ -63,7 +63,7 @@ pub fn reverse_link(link: Size) {
   motion.play_move(@current.position.places, stages_of_move(@ways, @current.position, link))
   @history.record(@current)
   switch_to(next)
-  if @is_won and not @level.is_quiz() { progress.record_win(@level, @current.reversals) }
+  progress.record_if_won(@current)
 }
 
 // Starting over is a step like any other, so Undo takes it back.

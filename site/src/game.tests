@@ -1,8 +1,10 @@
+import json
 import random
 import test_tabs { css, open_tab, wait }
 
 import ./helpers { drawn_on, is_drawn_swallowed, reverse_arrows, tally }
 import ./blueprint { tile_named }
+import ./grades { Marks }
 import ./position { Position }
 import ./routes { Routes }
 
@@ -104,12 +106,14 @@ fn random_keys(seed: Int) -> Text {
   List.filled_by(40, _ => ["1", "2", "2", "3", "z", "z", "y", "r"][rng.below(8)]).join("")
 }
 
-// 3122 wins the level, so the first sessions undo, redo and start over around a win.
-test "the count and the house agree with a replay of the moves that stand" {
+// 3122 wins at par, and 33313 and 23221 one over, so the first sessions go back and forth over
+// wins.
+test "the count, the house and the saved result agree with a replay of the moves that stand" {
   set_time_limit(120s)
   session = each(
     "31221zy1rzzz22",
     "3122rr3122zzy1y",
+    "33313z2r3122r23221",
     "312zzzzyyyy2r1zz",
     random_keys(1),
     random_keys(2),
@@ -120,10 +124,16 @@ test "the count and the house agree with a replay of the moves that stand" {
   tab.reload()
   tab.set_frame_rate(4)
   var model = Versions {}
+  var best: Map<Text, Size> = Map.of(term[..2], level => (level.title, level.par))
   for key in session.chars {
     tab.press("{key}")
     model.press(key)
     expect tally(tab) == model.links().size.with_noun("reversal", "reversals")
+    if model.is_won() {
+      best["Doggy bag"] = min(best.get("Doggy bag") else model.links().size, model.links().size)
+    }
+
+    expect json.decode<Marks>(tab.stored(:local, "marks") else "").best == best
     expect tab.is_disabled("Undo") == (model.now == 0)
     expect tab.is_disabled("Redo") == (model.now == model.all.size - 1)
     for arrow in replay(model.links()).chart.arrows {

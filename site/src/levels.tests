@@ -28,3 +28,6 @@ test "everything in the chart starts on a dry, clear tile of its own" {
 
 // The front door is drawn in the top wall.
 expect term.all(level => row_of(level.home.doormat) == 0)
+
+// Results are saved by title, so two levels with one title would share a grade.
+expect Set.of(term.map(level => level.title)).size == term.size

@@ -1,15 +1,15 @@
 // The player's best results, which the browser keeps.
 import storage
 
-import ./grades { Marks }
-import ./levels { Level, term }
+import ./attempt { Attempt }
+import ./grades { Marks, counts }
+import ./levels { term }
 
-live saved = storage.slot("marks", Marks {})
+live saved = storage.slot("marks", Marks())
 
 pub live best = @saved.value.best
 pub live first_unfinished = term.find_where(level => not @best.has(level.title))
 
-pub fn record_win(level: Level, reversals: Size) {
-  title = copy level.title
-  @saved.change(marks => marks.record(title, reversals))
+pub fn record_if_won(attempt: Attempt) {
+  if counts(attempt) { @saved.change(marks => marks.record(attempt)) }
 }
