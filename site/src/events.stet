@@ -58,10 +58,6 @@ fn only_in(one: Places, other: Places, kind: Kind) -> List<Event> {
 
   var found = List<Event>()
   for done, eater in Thing.all {
-    invariant every event: Event {
-      found.has(event) == (is_only_in(one, other, kind, event) and Int(event.eater) < done)
-    }
-
     meals = one.contents(eater)
     for at, meal in meals {
       invariant every event: Event {

@@ -2,7 +2,7 @@
 // room for each other, and a swallowed thing shows in a bubble on its eater's belly.
 import ./geometry { Point, center_of, is_well_inside, polar, tile_size }
 import ./house { Tile }
-import ./places { Places, swallowed_things_ride_along }
+import ./places { Places }
 import ./things { Thing }
 
 pub const bubble_radius = 54.0
@@ -26,8 +26,6 @@ pub fn poses_for(places: Places) -> List<Pose> {
 
   var placed = List<Pose>()
   for thing in Thing.all {
-    invariant every pose in placed { shows_truly(places, pose) }
-
     if places.floor_tile(thing) is some(tile) { placed.push(standing_pose(places, thing, tile)) }
   }
 
@@ -38,8 +36,6 @@ pub fn poses_for(places: Places) -> List<Pose> {
 
     outer = copy placed[next]
     for meal in places.contents(outer.thing) {
-      invariant every pose in placed { shows_truly(places, pose) }
-
       placed.push(swallowed_pose(places, meal, outer, placed))
     }
 
@@ -85,7 +81,6 @@ fn swallowed_pose(places: Places, thing: Thing, outer: Pose, placed: [Pose]) -> 
   proved require shows_truly(places, outer) and places.holder(thing) == outer.thing
   claim result.thing == thing and shows_truly(places, result)
 
-  proof swallowed_things_ride_along(places, thing)
   tile = places.tile_under(thing) else panic("the thing isn't in this house")
 
   // A bubble on a bubble shrinks less and sits further out, or it would be too small to make out.

@@ -222,7 +222,6 @@ pub proof fn same_positions_move_alike(routes: Routes, one: Position, other: Pos
   arrow = one.chart.arrows[link]
   same_places_have_same_tiles(one.places, other.places, arrow.meal)
   (freed, other_freed) = (pop_out(one.places, arrow), pop_out(other.places, arrow))
-  prove freed.is_same_as(other_freed)
   (next, other_next) = (one.after(routes, link), other.after(routes, link))
   prove next.chart == other_next.chart
   chart = next.chart

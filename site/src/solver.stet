@@ -61,7 +61,6 @@ pub fn Search.explore(edit self, budget: Size) -> Outlook {
 
     if @explore_next() is some(link) {
       links = @links_to(@explored) + [link]
-      prove wins(@routes, @start(), links)
       prove every other: List<Size> {
         if wins(@routes, @start(), other) { other.size >= links.size }
       } by {
@@ -100,10 +99,6 @@ fn Search.explore_next(edit self) -> Size? {
   }
 
   for link in 0..@visits[@explored].position.chart.arrows.size {
-    invariant identical(@routes, old @routes)
-      and identical(@start(), old @start())
-      and @explored == old @explored
-    invariant identical(@visits[@explored], old @visits[@explored])
     invariant is_explored(@routes, @visits, @explored, link)
 
     position = @visits[@explored].position.after(@routes, link)
