@@ -109,6 +109,7 @@ fn Search.explore_next(edit self) -> Size? {
   none
 }
 
+// Keeps the visit, unless its position has been reached already.
 fn Search.note(edit self, take visit: Visit) {
   proved require visit.parent == @explored and follows(@routes, @visits[@explored], visit)
   claim identical(@routes, old @routes) and @explored == old @explored
