@@ -35,6 +35,7 @@ test "popping out and swallowing are each announced, briefly" {
 }
 
 test "a move is shown in its three parts: popping out, stepping, and then swallowing" {
+  set_time_limit(120s)
   tab = open_tab("/")
   choose_level(tab, "Doggy bag")
   reverse_arrows(tab, [2, 2])

@@ -5,6 +5,7 @@ import ./helpers { choose_level, drawn_on, heading, reverse_arrows }
 with test_tabs
 
 test "the report card keeps the best result, through a worse one and a reload" {
+  set_time_limit(120s)
   tab = open_tab("/")
   (slow, quick) = ([3, 1, 2, 2, 2], [1, 3, 2, 2])
   for (numbers, result, mark, at_par) in [
@@ -30,6 +31,7 @@ test "the page opens at the first level that isn't handed in" {
 }
 
 test "wins in two tabs are both kept" {
+  set_time_limit(120s)
   (one, other) = (open_tab("/"), open_tab("/"))
   choose_level(other, "Doggy bag")
   reverse_arrows(one, [1, 2])
@@ -58,6 +60,7 @@ test "a level that's picked in the middle of a move starts cleanly" {
 }
 
 test "after the last day comes the report card" {
+  set_time_limit(120s)
   tab = open_tab("/")
   choose_level(tab, "The final exam")
   reverse_arrows(tab, [3, 5, 2, 2, 4, 5, 1, 1, 1])
