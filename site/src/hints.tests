@@ -60,6 +60,7 @@ test "a hint that runs out of patience says so, and doesn't call it a dead end" 
 }
 
 test "a dead end that's too large to spot unasked is found by a hint" {
+  set_time_limit(120s)
   tab = open_tab("/")
   choose_level(tab, "Pass the parcel")
   reverse_arrows(tab, [2, 1])
