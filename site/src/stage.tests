@@ -1,4 +1,4 @@
-import test_tabs { BrowserTab, css, open_tab }
+import test_tabs { BrowserTab, css, open_tab, wait }
 
 import ./helpers { choose_level, drawn_on, reverse_arrows, tally }
 
@@ -24,6 +24,16 @@ test "after a click, the trails show the chart as it now is" {
   tab = open_tab("/")
   reverse_arrows(tab, [1])
   expect trail(tab, "homework") == "150.0 50.0, 250.0 50.0, 350.0 50.0"
+}
+
+test "after Try again, the trails show the chart as it starts" {
+  tab = open_tab("/")
+  reverse_arrows(tab, [1, 2, 2])
+  wait(1s)
+  tab.click("Try again")
+  wait(1s)
+  expect trail(tab, "vacuum") is not none and trail(tab, "sock") is none
+  expect tab.is_visible("Pick an arrow to turn it around.")
 }
 
 test "the chalkboard says what a move would lead to" {
