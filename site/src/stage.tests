@@ -1,3 +1,4 @@
+import random
 import test_tabs { BrowserTab, css, open_tab, wait }
 
 import ./helpers { choose_level, drawn_on, reverse_arrows, tally }
@@ -88,4 +89,51 @@ test "a thing that's two stomachs deep is drawn on its carrier's tile" {
   expect tab.texts(css(".roster li"))[2..]
     == ["Vacuum is inside the dog", "Sock is inside the vacuum"]
   expect ["dog", "vacuum", "sock"].map(thing => drawn_on(tab, thing)) == [tile, tile, tile]
+}
+
+type Gesture = point_at(Int) | point_away | click(Int) | press(Literal) | win | come_back
+
+const gestures: List<Gesture> = [
+  :point_at(1), :point_at(2), :point_away, :click(1), :click(2), :press("tab"), :press("shift+tab"),
+  :press("1"), :press("z"), :press("h"), :win, :come_back,
+]
+
+fn perform(tab: BrowserTab, gesture: Gesture) {
+  match gesture {
+    :point_at(number) => tab.hover(css(".arrow[data-number='{number}']"))
+    :point_away => tab.hover(css("h1"))
+    :click(number) => reverse_arrows(tab, [number])
+    :press(key) => tab.press(key)
+    :win => {
+      tab.press("r")
+      reverse_arrows(tab, [1, 2, 2])
+    }
+    // A window that comes to the front tells its focused element so again.
+    :come_back => if tab.count(css(".arrow:focus")) == 1 {
+      tab.fire_event(css(".arrow:focus"), "focus")
+    }
+  }
+
+  wait(2s)
+  if tab.is_visible("Handed in!") {
+    tab.click("Try again")
+    wait(1s)
+  }
+}
+
+test "unless an arrow is lit up, the page shows what is, and not what might be" {
+  set_time_limit(180s)
+  var rng = random.new(each(0..3))
+  tab = open_tab("/")
+  tab.set_frame_rate(4)
+  for _ in 0..30 {
+    perform(tab, gestures[rng.below(gestures.size)])
+    if tab.count(css(".arrow:hover, .arrow:focus-visible")) > 0 { continue }
+    caption = tab.texts(css(".chalkboard p")).join("")
+    expect not caption.contains(" will ") and not caption.contains("on this move")
+    for line in tab.texts(css(".roster li")) {
+      (name, activity) = line.cut(' ')
+      expect (trail(tab, name.lower_ascii()) is not none) == (activity else "").contains(" from ")
+    }
+  }
 }
