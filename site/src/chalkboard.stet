@@ -55,6 +55,10 @@ pub view Chalkboard() {
   </section>
 }
 
+// A clicked arrow keeps the focus without showing it, and is given it again when a dialog closes or
+// the window comes to the front. That isn't the player asking for a preview.
+fn is_focus_ringed() -> Bool { not Window.find(".arrow:focus-visible", "data-number").is_empty() }
+
 // An arrow is laid out in pecking order and then flipped by a class, so that it swings as it turns.
 view ChalkArrow(link: Size, arrow: Arrow, cast: [Thing]) {
   live is_flipped = Int(arrow.eater) > Int(arrow.meal)
@@ -76,8 +80,8 @@ view ChalkArrow(link: Size, arrow: Arrow, cast: [Thing]) {
     transform="translate({@tail.toward(@head, 0.5).svg()})"
     on.pointerenter={game.consider(link)}
     on.pointerleave={game.consider(none)}
-    on.focus={game.consider(link)}
-    on.blur={game.consider(none)}
+    on.focus={if is_focus_ringed() { game.consider(link) }}
+    on.blur={if game.considered == link { game.consider(none) }}
     on.click={game.reverse_link(link)}
     on.keydown.enter={game.reverse_link(link)}
     on.keydown.space.prevent={game.reverse_link(link)}

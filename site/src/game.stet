@@ -16,7 +16,7 @@ var history = undo.History<Attempt>.new()
 // This goes up at every move, undo or change of level.
 pub var revision = 0
 
-// The link under the pointer or the focus, whose reversal is being previewed.
+// The link under the pointer or the focus ring, whose reversal is being previewed.
 pub var considered: Size? = none
 pub var shows_verdict = false
 

@@ -37,6 +37,24 @@ test "after Try again, the trails show the chart as it starts" {
   expect tab.is_visible("Pick an arrow to turn it around.")
 }
 
+test "a preview lasts while the button is down, though the focus leaves another arrow" {
+  tab = open_tab("/")
+  reverse_arrows(tab, [1])
+  tab.hover("Reverse: Vacuum eats Sock")
+  tab.pointer_down()
+  expect trail(tab, "sock") is not none and trail(tab, "vacuum") is none
+}
+
+test "tabbing to an arrow previews it, even after a click, until the focus moves on" {
+  tab = open_tab("/")
+  reverse_arrows(tab, [1])
+  tab.hover(css("h1"))
+  tab.press("tab")
+  expect trail(tab, "sock") is not none and trail(tab, "vacuum") is none
+  tab.press("tab")
+  expect trail(tab, "vacuum") is not none and trail(tab, "sock") is none
+}
+
 test "the chalkboard says what a move would lead to" {
   tab = open_tab("/")
   tab.focus("Reverse: Dog eats Homework")
