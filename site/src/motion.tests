@@ -1,4 +1,4 @@
-import test_tabs { css, open_tab, wait }
+import test_tabs { BrowserTab, css, open_tab, wait }
 
 import ./helpers { choose_level, drawn_on, is_drawn_swallowed, reverse_arrows, tally }
 
@@ -53,4 +53,22 @@ test "a move is shown in its three parts: popping out, stepping, and then swallo
   }
 
   expect seen == ["d3 d3 b1", "d3 d3 c1", "d3 inside c1"]
+}
+
+// A word's animation plays once, when it's added to the page, and ends with it faded out. Tests
+// don't run CSS animations, so this pins the old word with the pointer to see if it's replaced.
+fn is_word_replaced(tab: BrowserTab, word: Str, key: Str) -> Bool {
+  tab.hover(css(word))
+  tab.pointer_down()
+  expect tab.count(css("{word}:active")) == 1
+  tab.press(key)
+  is_replaced = tab.count(css("{word}:active")) == 0
+  tab.pointer_up()
+  is_replaced
+}
+
+test "a second pop on the same tile is announced too" {
+  tab = open_tab("/")
+  reverse_arrows(tab, [2, 2, 2, 1])
+  expect is_word_replaced(tab, ".burst.pop", "1") and tab.count(css(".burst.pop")) == 1
 }
