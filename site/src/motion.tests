@@ -1,3 +1,4 @@
+import random
 import test_tabs { BrowserTab, css, open_tab, wait }
 
 import ./helpers { choose_level, drawn_on, is_drawn_swallowed, reverse_arrows, tally }
@@ -71,4 +72,18 @@ test "a second pop on the same tile is announced too" {
   tab = open_tab("/")
   reverse_arrows(tab, [2, 2, 2, 1])
   expect is_word_replaced(tab, ".burst.pop", "1") and tab.count(css(".burst.pop")) == 1
+}
+
+test "however quickly the moves come, no word is left over from the one before" {
+  set_time_limit(120s)
+  var rng = random.new(each(0..3))
+  tab = open_tab("/")
+  tab.set_frame_rate(10)
+  reverse_arrows(tab, [2, 2, 2])
+  for _ in 0..20 {
+    key = ["1", "2"][rng.below(2)]
+    word = [".burst.pop", ".burst.gulp"][rng.below(2)]
+    if tab.count(css(word)) == 1 { expect is_word_replaced(tab, word, key) } else { tab.press(key) }
+    wait(100ms * rng.below(12))
+  }
 }
