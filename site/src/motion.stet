@@ -7,12 +7,14 @@ import ./sound
 
 const stage_milliseconds = 260.0
 
-// A word such as "gulp!" that floats over the house.
-pub data Burst { kind: Kind, at: Point }
+// A word such as "gulp!" that floats over the house. Each has a number of its own, since one that
+// was taken for the last move's would stay faded out.
+pub data Burst { key number: Int, kind: Kind, at: Point }
 
 // This is none while everything is at rest.
 pub var moving_poses: List<Pose>? = none
 pub var bursts: List<Burst> = []
+var bursts_so_far = 0
 
 pub fn play_move(start: Places, stages: List<Places>) { animate(start, stages, has_effects: true) }
 
@@ -51,8 +53,10 @@ fn announce(before: Places, after: Places) {
 
   for event in happened {
     tile = after.tile_under(event.meal) else continue
-    burst = Burst { kind: event.kind, at: center_of(tile) }
-    if not @bursts.has(burst) { @bursts.push(burst) }
+    at = center_of(tile)
+    if @bursts.any(burst => burst.kind == event.kind and burst.at == at) { continue }
+    @bursts_so_far += 1
+    @bursts.push(Burst { number: @bursts_so_far, kind: event.kind, at })
   }
 }
 

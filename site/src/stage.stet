@@ -23,7 +23,7 @@ pub view Stage() {
       <Actor pose={pose} mood={mood_of(game.previewed_chases, pose.thing)}/>
     }
     for pursuit in @trails { <FirstStep pursuit={pursuit}/> }
-    for burst in motion.bursts key (burst.kind, burst.at.svg()) { <Exclamation burst={burst}/> }
+    for burst in motion.bursts { <Exclamation burst={burst}/> }
     if game.is_won { <Confetti at={center_of(game.level.home.doormat)}/> }
   </svg>
 }
