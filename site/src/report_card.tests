@@ -1,6 +1,6 @@
 import test_tabs { css, open_tab, wait }
 
-import ./helpers { choose_level, drawn_on, heading, reverse_arrows }
+import ./helpers { choose_level, drawn_on, heading, reverse_arrows, tally }
 
 with test_tabs
 
@@ -67,4 +67,14 @@ test "after the last day comes the report card" {
   wait(1s)
   tab.click("Next")
   expect tab.is_visible("1 of 15 handed in, 1 at par")
+}
+
+test "picking the level that's being played loses no moves" {
+  set_time_limit(120s)
+  tab = open_tab("/")
+  reverse_arrows(tab, [1, 2])
+  choose_level(tab, "The usual excuse")
+  expect tally(tab) == "0 reversals" and tab.is_enabled("Undo")
+  tab.click("Undo")
+  expect tally(tab) == "2 reversals"
 }
