@@ -2,7 +2,7 @@ import json
 import random
 import test_tabs { css, open_tab, wait }
 
-import ./helpers { drawn_on, is_drawn_swallowed, reverse_arrows, tally }
+import ./helpers { choose_level, drawn_on, is_drawn_swallowed, reverse_arrows, tally }
 import ./blueprint { tile_named }
 import ./grades { Marks }
 import ./position { Position }
@@ -56,6 +56,29 @@ test "moves can be undone and redone, and so can starting over" {
     tab.click(button)
     wait(1s)
     expect tally(tab) == count and drawn_on(tab, "homework") == tile
+  }
+}
+
+type Restart = button | shortcut | report_card
+
+test "however a level is started over, Undo leads back through every move" {
+  set_time_limit(180s)
+  moves: List<Int> = each([1, 2], [1, 2, 2])
+  tab = open_tab("/")
+  tab.set_frame_rate(4)
+  reverse_arrows(tab, moves)
+  wait(1s)
+  tab.press("escape")
+  match each(Restart.all) {
+    :button => tab.click("Start over")
+    :shortcut => tab.press("r")
+    :report_card => choose_level(tab, "The usual excuse")
+  }
+
+  expect tally(tab) == "0 reversals"
+  for count in reverse 0..=moves.size {
+    tab.press("z")
+    expect tally(tab) == count.with_noun("reversal", "reversals")
   }
 }
 
