@@ -50,7 +50,9 @@ pub fn consider(link: Size?) {
   @considered = if @is_won { none } else { link }
 }
 
+// Choosing the level that's in play is one more way to start it over, so Undo can take that back.
 pub fn open_level(chosen: Level) {
+  if chosen.title == @level.title { return start_over() }
   motion.halt()
   @history.clear()
   switch_to(Attempt(chosen))
