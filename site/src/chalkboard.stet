@@ -57,7 +57,9 @@ pub view Chalkboard() {
 
 // A clicked arrow keeps the focus without showing it, and is given it again when a dialog closes or
 // the window comes to the front. That isn't the player asking for a preview.
-fn is_focus_ringed() -> Bool { not Window.find(".arrow:focus-visible", "data-number").is_empty() }
+fn is_focus_ringed() -> Bool {
+  not Window.find(".arrow:focus-visible", "data-number").is_empty()
+}
 
 // An arrow is laid out in pecking order and then flipped by a class, so that it swings as it turns.
 view ChalkArrow(link: Size, arrow: Arrow, cast: [Thing]) {
