@@ -26,7 +26,11 @@ pub fn Places.new() -> Places { Places { by_thing: Map(), eaters: proof_only([])
 pub fn Places.get(self, thing: Thing) -> Place? { @by_thing.get(thing) }
 
 // Everything in the house, in the order that it was put there.
-pub fn Places.things(self) -> List<Thing> { @by_thing.keys() }
+pub fn Places.things(self) -> List<Thing> {
+  claim every thing: Thing { result.has(thing) == (@get(thing) is not none) }
+
+  @by_thing.keys()
+}
 
 pub fn Places.floor_tile(self, thing: Thing) -> Tile? {
   claim every tile: Tile { (result == tile) == (@get(thing) == Place.floor(tile)) }
