@@ -76,7 +76,7 @@ fn standing_pose(places: Places, thing: Thing, tile: Tile) -> Pose {
 }
 
 // A bubble takes the spot on the tile where it covers the least. It tries its holder's rim first,
-// and then a little further out.
+// and then a little further out. If it would hide a middle at all of those, it looks over the tile.
 fn swallowed_pose(places: Places, thing: Thing, outer: Pose, placed: [Pose]) -> Pose {
   proved require shows_truly(places, outer) and places.holder(thing) == outer.thing
   claim result.thing == thing and shows_truly(places, result)
@@ -89,9 +89,30 @@ fn swallowed_pose(places: Places, thing: Thing, outer: Pose, placed: [Pose]) -> 
   scale = outer.scale * shrink
   near = ring(outer.at, reach * outer.scale, first_turns)
   far = ring(outer.at, 1.6 * reach * outer.scale, first_turns)
-  spots = (near + far).filter(spot => is_well_inside(spot, tile))
-  at = spots.min_by(spot => overlap(spot, scale, placed)) else outer.at
+  spots = (near + far).filter(spot => is_well_inside(spot, tile) and is_clear(spot, scale, placed))
+  at = spots.min_by(spot => overlap(spot, scale, placed))
+    else nearest_clear_spot(tile, outer.at, scale, placed)
   Pose { thing, at, scale, depth: outer.depth + 1, holder: outer.thing }
+}
+
+// Seven other things are too few to fill a tile, but if they did, the bubble would stay put.
+fn nearest_clear_spot(tile: Tile, wanted: Point, scale: F64, placed: [Pose]) -> Point {
+  claim result == wanted or is_well_inside(result, tile)
+
+  grid = List.filled_by(17 * 17, spot => {
+    center_of(tile).plus(Point { x: F64(spot % 17 * 5 - 40), y: F64(spot / 17 * 5 - 40) })
+  })
+
+  spots = grid.filter(spot => is_well_inside(spot, tile) and is_clear(spot, scale, placed))
+  spots.min_by(spot => spot.distance_to(wanted)) else wanted
+}
+
+// Whether a bubble here would hide no other thing's middle, and have its own hidden by no bubble.
+fn is_clear(at: Point, scale: F64, placed: [Pose]) -> Bool {
+  placed.all(other => {
+    larger = if other.depth == 0 { scale } else { max(scale, other.scale) }
+    at.distance_to(other.at) > bubble_radius * larger
+  })
 }
 
 fn ring(center: Point, radius: F64, first_turns: F64) -> List<Point> {

@@ -1,5 +1,7 @@
+import random
+
 import ./blueprint { tile_named }
-import ./levels { term }
+import ./house { Tile }
 import ./setup { read_places }
 
 test "a thing that's alone fills its tile" {
@@ -22,12 +24,13 @@ test "each swallowed thing is smaller than its holder" {
   expect poses[0].scale > poses[1].scale > poses[2].scale > 0.3
 }
 
-// Each thing is on b2, or inside any thing before it. That gives every shape that a pile can have.
-fn pile(cast: [Thing], number: Size) -> Places {
+// Each thing is on its tile, or inside any thing before it. That gives every shape that a pile can
+// have.
+fn pile(cast: [Thing], tiles: [Tile], number: Size) -> Places {
   var places = Places(), rest = number
   var holders = List<Thing?>()
   for at, thing in cast {
-    places.put_on_floor(thing, tile_named("b2"))
+    places.put_on_floor(thing, tiles[at])
     holders.push(cast[..at].get(rest % (at + 1)))
     rest /= at + 1
   }
@@ -42,7 +45,8 @@ fn pile(cast: [Thing], number: Size) -> Places {
 fn poses_of_every_pile(size: Size) -> List<List<Pose>> {
   var count = 1
   for choices in 1..=size { count *= choices }
-  List.filled_by(count, number => poses_for(pile(Thing.all[..size], number)))
+  tiles = List.filled(size, tile_named("b2"))
+  List.filled_by(count, number => poses_for(pile(Thing.all[..size], tiles, number)))
 }
 
 test "in any pile, everything is drawn on the pile's tile" {
@@ -51,12 +55,24 @@ test "in any pile, everything is drawn on the pile's tile" {
   }
 }
 
-test "in any pile that a level has the things for, no bubble hides another thing's middle" {
-  largest_cast = term.map(level => level.start.places.things().size).max() else panic("no levels")
-  for poses in poses_of_every_pile(each(1..=largest_cast)) {
-    for pose in poses {
-      above = poses.filter(other => other != pose and other.depth >= max(pose.depth, 1))
-      expect above.all(other => other.at.distance_to(pose.at) > bubble_radius * other.scale)
-    }
+fn hides_no_middle(poses: [Pose]) -> Bool {
+  poses.all(pose => {
+    above = poses.filter(other => other != pose and other.depth >= max(pose.depth, 1))
+    above.all(other => other.at.distance_to(pose.at) > bubble_radius * other.scale)
+  })
+}
+
+test "in any pile, no bubble hides another thing's middle" {
+  set_time_limit(120s)
+  for poses in poses_of_every_pile(each(1..=Thing.all.size)) { expect hides_no_middle(poses) }
+}
+
+test "no bubble hides a middle when the piles are on tiles that touch" {
+  set_time_limit(120s)
+  var rng = random.new(1)
+  block = ["b2", "c2", "b3", "c3"].map(name => tile_named(name))
+  for _ in 0..10_000 {
+    tiles = Thing.all.map(_ => block[rng.below(block.size)])
+    expect hides_no_middle(poses_for(pile(rng.sample(Thing.all, 8), tiles, rng.below(40_320))))
   }
 }
