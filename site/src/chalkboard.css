@@ -22,6 +22,7 @@ svg { display: block; width: 100%; touch-action: manipulation; user-select: none
 .pivot { fill: currentColor; stroke: #27493f; stroke-width: 3 }
 text { fill: #27493f; font-size: 13px; font-weight: 800; text-anchor: middle }
 .numeral { fill: currentColor; font-size: 16px; opacity: 0.75 }
+.pairs .numeral { font-size: 20px; opacity: 1 }
 
 .arrow:focus-visible .target { stroke: #ffd447; stroke-width: 2 }
 
@@ -37,5 +38,5 @@ text { fill: #27493f; font-size: 13px; font-weight: 800; text-anchor: middle }
 @media (max-width: 760px) {
   .chalkboard { padding: 0.3rem; border-width: 6px }
   h2 { font-size: 0.9rem }
-  svg { max-height: max(24svh, 170px) }
+  svg:not(.pairs) { max-height: max(24svh, 170px) }
 }

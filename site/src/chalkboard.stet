@@ -5,25 +5,12 @@ import ./game
 import ./geometry { Point }
 import ./hints
 import ./narration { forecast }
+import ./seating { Span, board_width, seating_for }
 import ./sprites { Sprite, color_of }
-import ./things { Thing }
-
-const seat_radius = 31.0
-
-// The seats run clockwise around the board.
-table seats_for(count: Size) -> List<(Int, Int)> {
-  0..=4 => [(95, 58), (345, 58), (345, 232), (95, 232)]
-  5     => [(42, 96), (220, 44), (398, 96), (320, 252), (120, 252)]
-  else  => [(44, 54), (220, 54), (396, 54), (396, 240), (220, 240), (44, 240)]
-}
-
-fn seat_of(cast: [Thing], thing: Thing) -> Point {
-  (x, y) = seats_for(cast.size)[cast.find(thing) else panic("the thing isn't in this house")]
-  Point { x: F64(x), y: F64(y) }
-}
 
 pub view Chalkboard() {
-  live cast = game.current.position.places.things()
+  live seating = seating_for(game.level.start.places.things(), game.level.start.chart.arrows)
+  live seat_radius = if @seating.is_in_pairs { 25.0 } else { 31.0 }
   live caption = if game.is_won {
     "The homework is handed in."
   } else if game.considered is some(link) {
@@ -35,20 +22,24 @@ pub view Chalkboard() {
 
   <section class="chalkboard">
     <h2>"Who eats whom"</h2>
-    <svg viewBox="0 0 440 290" role="group" aria-label="The food chain" key={game.level.title}>
-      for thing in @cast {
-        <g
-          class="seat"
-          data-thing={thing.name}
-          transform="translate({seat_of(@cast, thing).svg()})"
-        >
-          <title>{thing.title}</title>
-          <circle r={seat_radius} fill="#fffaf0" stroke={color_of(thing)} stroke-width="4"/>
-          <g transform="scale(0.58)"><Sprite thing={thing}/></g>
+    <svg
+      class.pairs={@seating.is_in_pairs}
+      viewBox="0 0 {board_width} {@seating.height}"
+      role="group"
+      aria-label="The food chain"
+      key={game.level.title}
+    >
+      for at, seat in @seating.seats key at {
+        <g class="seat" data-thing={seat.thing.name} transform="translate({seat.at.svg()})">
+          <title>{seat.thing.title}</title>
+          <circle r={@seat_radius} fill="#fffaf0" stroke={color_of(seat.thing)} stroke-width="4"/>
+          <g transform="scale({(0.58 * @seat_radius / 31.0).to_fixed(2)})">
+            <Sprite thing={seat.thing}/>
+          </g>
         </g>
       }
       for link, arrow in game.current.position.chart.arrows key link {
-        <ChalkArrow link={link} arrow={arrow} cast={@cast}/>
+        <ChalkArrow link={link} arrow={arrow} span={@seating.spans[link]} seat_radius={@seat_radius}/>
       }
     </svg>
     <p role="status" class.advice={hints.advice == @caption}>{@caption}</p>
@@ -62,11 +53,10 @@ fn is_focus_ringed() -> Bool {
 }
 
 // An arrow is laid out in pecking order and then flipped by a class, so that it swings as it turns.
-view ChalkArrow(link: Size, arrow: Arrow, cast: [Thing]) {
+view ChalkArrow(link: Size, arrow: Arrow, span: Span, seat_radius: F64) {
   live is_flipped = Int(arrow.eater) > Int(arrow.meal)
-  live unflipped = if @is_flipped { arrow.reversed() } else { arrow }
-  live tail = seat_of(cast, @unflipped.eater)
-  live head = seat_of(cast, @unflipped.meal)
+  live tail = span.from
+  live head = span.to
   live reach = @tail.distance_to(@head) / 2.0 - seat_radius - 5.0
   live is_horizontal = (@head.x - @tail.x).abs() > (@head.y - @tail.y).abs()
   live beside = if @is_horizontal { Point { x: 0.0, y: -29.0 } } else { Point { x: 29.0, y: 0.0 } }
