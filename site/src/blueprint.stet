@@ -8,7 +8,7 @@
 //
 // A square is a letter for its room, and then a mark for what's on it. Colons are a cat flap, and
 // D is the mat at the front door. Blueprints are only written in the source, so a bad one panics.
-import ./house { Edge, Ground, House, Room, Square, Tile, tile_at, tile_count }
+import ./house { Edge, Ground, House, Room, Square, Tile, column_of, row_of, tile_at, tile_count }
 
 pub fn build(blueprint: Str) -> House {
   lines = blueprint.lines()
@@ -35,6 +35,10 @@ pub fn build(blueprint: Str) -> House {
 // Tiles are named like a spreadsheet's cells, so "a1" is at the top left and "b1" is to its right.
 pub fn tile_named(name: Str) -> Tile {
   tile_at(Int(name[0] - 'a'), Int(name[1] - '1')) else panic("no such tile")
+}
+
+pub fn name_of_tile(tile: Tile) -> Text {
+  "{"abcdef"[column_of(tile)..column_of(tile) + 1]}{row_of(tile) + 1}"
 }
 
 table room_for(letter: u8) -> Room? {

@@ -1,5 +1,27 @@
 // The houses that the levels are set in. blueprint.stet explains the marks.
 import ./blueprint { build }
+import ./house { House }
+
+// A homemade puzzle names its house, in links and in what's saved.
+pub table Home | title: Str {
+  cottage | "Cottage"
+  flat | "Flat"
+  bungalow | "Bungalow"
+  cat_house | "Cat house"
+  flooded_house | "Flooded house"
+  manor | "Manor"
+}
+
+pub fn Home.house(self) -> House {
+  match self {
+    :cottage => cottage
+    :flat => flat
+    :bungalow => bungalow
+    :cat_house => cat_house
+    :flooded_house => flooded_house
+    :manor => manor
+  }
+}
 
 pub const cottage = build("""
   +--+--+--+--+--+

@@ -1,0 +1,26 @@
+// The puzzles of the ticket's cases, which several files' tests share.
+import ./homes { Home }
+import ./layout { Layout, layout_of }
+import ./position { Position }
+import ./setup { read_chart, read_places }
+
+pub fn layout_in(home: Home, places: Str, more_arrows: [Str]) -> Layout {
+  usual: List<Str> = ["dog > homework", "vacuum > sock"]
+  layout_of(home.house(), Position(read_chart((usual + more_arrows).join(",")), read_places(places)))
+}
+
+pub fn usual_excuse(homework: Str = "b2", dog: Str = "d1") -> Layout {
+  layout_in(:cottage, "homework {homework}, dog {dog}, vacuum a3, sock d3", [])
+}
+
+pub fn circle() -> Layout {
+  layout_in(:cottage, "homework a2, dog b1, vacuum c2, sock d1", ["dog > vacuum", "sock > dog"])
+}
+
+pub fn full_house(homework: Str = "e3") -> Layout {
+  others = "dog d3, vacuum d2, sock b3, cat d4, sandwich b4, duck a3, grandpa c2"
+  layout_in(:manor, "homework {homework}, {others}", [
+    "duck > vacuum", "cat > duck", "dog > duck", "sandwich > vacuum", "sock > homework",
+    "grandpa > sock", "dog > sock",
+  ])
+}
