@@ -1,0 +1,83 @@
+// The changes that the maker can make to a layout, and why one is refused.
+import ./chart { Arrow }
+import ./homes { Home }
+import ./house { Tile }
+import ./layout { Fault, Layout, Spot, max_arrows, may_start_on, misfit }
+import ./narration { sentence, the }
+import ./things { Thing }
+
+pub type Change =
+  | choose_home(Home)
+  | place(Thing, Tile)
+  | remove(Thing)
+  | add_arrow(Arrow)
+  | turn_arrow(link: Size)
+  | remove_arrow(link: Size)
+
+pub fn changed(layout: Layout, change: Change) -> Layout {
+  // A change is made unless its outcome would break a rule.
+  claim succeeds == proposed(layout, change).obeys_rules()
+  claim if succeeds { result == proposed(layout, change) }
+
+  // Whatever is in a draft, any house can be chosen.
+  claim if layout.obeys_rules() and change is :choose_home(_) { succeeds }
+
+  next = proposed(layout, change)
+  if next.fault() is some(fault) { fail fault }
+  next
+}
+
+fn proposed(layout: Layout, change: Change) -> Layout {
+  claim result.home == if change is :choose_home(home) { home } else { layout.home }
+  claim every thing: Thing {
+    result.spot(thing) == match change {
+      :place(moved, tile) if moved == thing => Spot.placed(tile)
+      :remove(gone) if gone == thing => Spot.absent
+      :choose_home(home) if is_turned_out(layout, home, thing) => Spot.waiting
+      else => layout.spot(thing)
+    }
+  }
+
+  var next = copy layout
+  match change {
+    :choose_home(home) => {
+      next.home = home
+      for thing in Thing.all {
+        if layout.spot(thing) is :placed(tile) and misfit(home.house(), thing, tile) is not none {
+          next.spots[Int(thing)] = :waiting
+        }
+      }
+    }
+    :place(thing, tile) => next.spots[Int(thing)] = :placed(tile)
+    :remove(thing) => {
+      next.spots[Int(thing)] = :absent
+      next.arrows.retain(arrow => arrow.eater != thing and arrow.meal != thing)
+    }
+    :add_arrow(arrow) => next.arrows.push(arrow)
+    :turn_arrow(link) => next.arrows[link] = layout.arrows[link].reversed()
+    :remove_arrow(link) => _ = next.arrows.remove(link)
+  }
+
+  next
+}
+
+spec fn is_turned_out(layout: Layout, home: Home, thing: Thing) -> Bool {
+  layout.spot(thing) is :placed(tile) and not may_start_on(home.house(), thing, tile)
+}
+
+pub fn reason_for(fault: Fault) -> Text {
+  sentence(match fault {
+    :missing(thing) => "{the(thing)} is in every puzzle"
+    :outdoors => "that's outside the house"
+    :on_furniture => "nothing can start on the furniture"
+    :in_puddle(thing) => "{the(thing)} won't step in a puddle"
+    :on_mat => "the homework can't start on the mat"
+    :tile_taken => "that tile is taken"
+    :usual_arrow_changed => "arrows 1 and 2 are fixed"
+    :too_many_arrows => "there's only room for {max_arrows} arrows"
+    :eats_itself => "nothing can eat itself"
+    :stranger(thing) => "{the(thing)} isn't in the house"
+    :joined_twice(arrow) => "{the(arrow.eater)} and {the(arrow.meal)} already share an arrow"
+    :homework_eats => "the homework starts by eating nothing"
+  })
+}
