@@ -5,20 +5,24 @@ import widgets/tooltips
 
 import ./chalkboard { Chalkboard }
 import ./controls { Controls }
+import ./draft
+import ./floor_plan { FloorPlan }
 import ./game
 import ./help { Help }
 import ./keys
+import ./maker { HomePicker, MakerTools }
 import ./note { Note }
 import ./progress
 import ./report_card { ReportCard }
 import ./roster { Roster }
+import ./screens
 import ./sound
 import ./sprites { Portrait }
 import ./stage { Stage }
 import ./verdict { Verdict }
 
-// Nothing is saved but the player's results and whether the sound is on.
-claim never uses Storage.set except [progress.record_if_won, sound.toggle]
+// Nothing is saved but the player's results, the draft and whether the sound is on.
+claim never uses Storage.set except [progress.record_if_won, draft.save, sound.toggle]
 
 type Overlay = report | rules
 
@@ -28,9 +32,9 @@ var overlay: Overlay? = none
 fn go_to_next_level() {
   game.dismiss_verdict()
   if game.level.is_quiz() {
-    game.open_quiz()
+    screens.take_quiz()
   } else if game.level.following() is some(level) {
-    game.open_level(level)
+    screens.play(level)
   } else {
     @overlay = :report
   }
@@ -40,32 +44,50 @@ view Page() {
   <div class="page" on.keydown={keys.press(event)}>
     <Masthead/>
     <main>
-      <div class="scene">
-        <hgroup>
-          <h2>
-            if game.level.date() is some(date) { <span class="date">{date}</span> " " }
-            {game.level.title}
-          </h2>
-          <p>{game.level.tip}</p>
-        </hgroup>
-        <Stage/>
-        <Roster/>
-      </div>
-      <div class="desk">
-        <Chalkboard/>
-        <Controls on.next={go_to_next_level()}/>
-        <Note/>
-      </div>
+      match screens.showing {
+        :game => <Game/>
+        :maker => <Maker/>
+      }
     </main>
     if @overlay == Overlay.report {
       <ReportCard on.close={@overlay = none}/>
     } else if @overlay == Overlay.rules {
       <Help on.close={@overlay = none}/>
-    } else if game.shows_verdict {
+    } else if game.shows_verdict and screens.showing == :game {
       <Verdict on.next={go_to_next_level()}/>
     }
     <toasts.ToastList/>
     <tooltips.Tooltips/>
+  </div>
+}
+
+view Game() {
+  <div class="scene">
+    <hgroup>
+      <h2>
+        if game.level.date() is some(date) { <span class="date">{date}</span> " " }
+        {game.level.title}
+      </h2>
+      <p>{game.level.tip}</p>
+    </hgroup>
+    <Stage/>
+    <Roster/>
+  </div>
+  <div class="desk">
+    <Chalkboard/>
+    <Controls on.next={go_to_next_level()}/>
+    <Note/>
+  </div>
+}
+
+view Maker() {
+  <div class="scene">
+    <hgroup><h2>"Set your own homework"</h2></hgroup>
+    <FloorPlan/>
+  </div>
+  <div class="desk">
+    <MakerTools/>
+    <HomePicker/>
   </div>
 }
 

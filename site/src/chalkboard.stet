@@ -39,7 +39,12 @@ pub view Chalkboard() {
         </g>
       }
       for link, arrow in game.current.position.chart.arrows key link {
-        <ChalkArrow link={link} arrow={arrow} span={@seating.spans[link]} seat_radius={@seat_radius}/>
+        <ChalkArrow
+          link={link}
+          arrow={arrow}
+          span={@seating.spans[link]}
+          seat_radius={@seat_radius}
+        />
       }
     </svg>
     <p role="status" class.advice={hints.advice == @caption}>{@caption}</p>

@@ -6,7 +6,10 @@ import ./setup { read_chart, read_places }
 
 pub fn layout_in(home: Home, places: Str, more_arrows: [Str]) -> Layout {
   usual: List<Str> = ["dog > homework", "vacuum > sock"]
-  layout_of(home.house(), Position(read_chart((usual + more_arrows).join(",")), read_places(places)))
+  layout_of(
+    home.house(),
+    Position(read_chart((usual + more_arrows).join(",")), read_places(places)),
+  )
 }
 
 pub fn usual_excuse(homework: Str = "b2", dog: Str = "d1") -> Layout {

@@ -7,7 +7,6 @@ import ./levels { Level, term }
 import ./motion
 import ./progress
 import ./pursuits { pursuits_if_reversed, pursuits_in }
-import ./quiz { pop_quiz }
 import ./sound
 
 pub var current = Attempt(term[progress.first_unfinished else 0])
@@ -57,8 +56,6 @@ pub fn open_level(chosen: Level) {
   @history.clear()
   switch_to(Attempt(chosen))
 }
-
-pub fn open_quiz() { open_level(pop_quiz(1 + Random.below(99_999))) }
 
 pub fn reverse_link(link: Size) {
   next = @current.after(link) else return

@@ -1,6 +1,8 @@
 // Steps and questions that the page tests share.
 import test_tabs { BrowserTab, becomes_true, css, wait }
 
+import ./things { Thing }
+
 // Clicks the arrows that have these numbers on the chalkboard, and lets each move play out.
 pub fn reverse_arrows(tab: BrowserTab, numbers: [Int]) {
   for number in numbers {
@@ -44,3 +46,27 @@ pub fn follow_hints(tab: BrowserTab) {
 
   wait(2s)
 }
+
+pub fn open_maker(tab: BrowserTab) {
+  tab.click("Levels")
+  tab.click("Make a puzzle")
+}
+
+// Picks the thing up from the tray, unless it's held already.
+pub fn pick_up(tab: BrowserTab, thing: Str) {
+  button = css(".tray [data-thing={thing}]")
+  if tab.attribute(button, "aria-pressed") != "true" { tab.click(button) }
+}
+
+pub fn place(tab: BrowserTab, thing: Str, tile: Str) {
+  pick_up(tab, thing)
+  tab.click(css("[data-tile={tile}]"))
+}
+
+// Where everything is drawn, in pecking order, as in "homework b2, dog d1".
+pub fn drawn_tiles(tab: BrowserTab) -> Text {
+  drawn = Thing.all.filter(thing => tab.count(css(".actor[data-thing={thing.name}]")) == 1)
+  drawn.map(thing => "{thing.name} {drawn_on(tab, thing.name)}").join(", ")
+}
+
+pub fn refusal(tab: BrowserTab) -> Text { tab.texts(css(".refusal")).join("") }

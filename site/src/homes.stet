@@ -3,13 +3,13 @@ import ./blueprint { build }
 import ./house { House }
 
 // A homemade puzzle names its house, in links and in what's saved.
-pub table Home | title: Str {
-  cottage | "Cottage"
-  flat | "Flat"
-  bungalow | "Bungalow"
-  cat_house | "Cat house"
+pub table Home  | title: Str {
+  cottage       | "Cottage"
+  flat          | "Flat"
+  bungalow      | "Bungalow"
+  cat_house     | "Cat house"
   flooded_house | "Flooded house"
-  manor | "Manor"
+  manor         | "Manor"
 }
 
 pub fn Home.house(self) -> House {

@@ -1,8 +1,10 @@
 // The keyboard shortcuts.
 import widgets/shortcuts { Command }
 
+import ./draft
 import ./game
 import ./hints
+import ./screens
 
 pub type Action = turn(link: Size) | undo | redo | start_over | hint
 
@@ -17,11 +19,18 @@ live arrow_commands = List.filled_by(game.level.start.chart.arrows.size, link =>
   Command { id: Action.turn(link), label: "Reverse arrow {link + 1}", keys: "{link + 1}" }
 })
 
+live commands = match screens.showing {
+  :game => @arrow_commands + standing_commands
+  :maker => standing_commands.filter(command => command.id is :undo | :redo)
+}
+
 var listener = shortcuts.Listener()
 
 pub fn press(event: KeyEvent) {
-  chosen = @listener.press(event, @arrow_commands + standing_commands) else return
+  chosen = @listener.press(event, @commands) else return
   match chosen {
+    :undo if screens.showing == :maker => draft.undo_step()
+    :redo if screens.showing == :maker => draft.redo_step()
     :turn(link) => game.reverse_link(link)
     :undo => game.undo_step()
     :redo => game.redo_step()

@@ -1,4 +1,6 @@
 // What a homemade puzzle is made of, and the rules that it has to obey.
+import json { Json }
+
 import ./chart { Arrow, Chart }
 import ./homes { Home }
 import ./house { House, Tile }
@@ -23,6 +25,7 @@ pub data Layout { home: Home, spots: [Spot; 8], arrows: List<Arrow> }
 pub type Title = Text where 1 <= it.char_count() <= 40
 
 pub data Puzzle { title: Title, layout: Layout }
+pub Puzzle is Json
 
 pub type Fault =
   | missing(Thing)

@@ -1,6 +1,7 @@
 // Three school weeks of puzzles. The tests check each par with the solver.
 import ./homes
 import ./house { House }
+import ./layout { Puzzle, layout_of }
 import ./position { Position }
 import ./setup { read_chart, read_places }
 
@@ -19,6 +20,9 @@ pub fn Level.date(self) -> Text? {
 }
 
 pub fn Level.following(self) -> Level? { term.get((try @day_of_term()) + 1) }
+
+// A copy of the level's start, for the maker.
+pub fn Level.puzzle(self) -> Puzzle { Puzzle { title: @title, layout: layout_of(@home, @start) } }
 
 // The chart seats things clockwise, in the order that `places` gives them.
 fn start(places: Str, more_arrows: [Str]) -> Position {

@@ -6,6 +6,7 @@ import ./game
 import ./grades { grade_for }
 import ./levels { Level, term, weekdays }
 import ./progress
+import ./screens
 import ./sprites { Portrait }
 
 pub view ReportCard(on.close) {
@@ -13,12 +14,17 @@ pub view ReportCard(on.close) {
   live at_par = term.count(level => progress.best.get(level.title) == level.par)
 
   fn play(level: Level) {
-    game.open_level(level)
+    screens.play(level)
     on.close()
   }
 
   fn take_quiz() {
-    game.open_quiz()
+    screens.take_quiz()
+    on.close()
+  }
+
+  fn open_maker() {
+    screens.open_maker()
     on.close()
   }
 
@@ -44,6 +50,7 @@ pub view ReportCard(on.close) {
     <footer>
       <p>"Want more? Each pop quiz is a new puzzle."</p>
       <button on.click={take_quiz()}><Icon name={icons.dices}/>"Take a pop quiz"</button>
+      <button on.click={open_maker()}><Icon name={icons.pencil}/>"Make a puzzle"</button>
     </footer>
   </dialog.Dialog>
 }

@@ -33,7 +33,7 @@ fn mood_of(chases: [Pursuit], thing: Thing) -> Mood {
   if chases.any(pursuit => pursuit.meal == thing) { :scared } else { :calm }
 }
 
-view Actor(pose: Pose, mood: Mood) {
+pub view Actor(pose: Pose, mood: Mood) {
   <g
     class="actor"
     data-thing={pose.thing.name}

@@ -1,0 +1,77 @@
+import json
+import test_tabs { css, open_tab, wait }
+
+import ./examples { usual_excuse }
+import ./helpers { choose_level, drawn_on, drawn_tiles, open_maker, place, reverse_arrows, tally }
+
+with test_tabs
+
+const usual_tiles = "homework b2, dog d1, vacuum a3, sock d3"
+const doggy_bag_tiles = "homework d3, dog c3, vacuum b1, sock c1"
+
+test "the maker opens on the start of the puzzle in play, and after that on the draft" {
+  tab = open_tab("/")
+  choose_level(tab, "Doggy bag")
+  reverse_arrows(tab, [1])
+  open_maker(tab)
+  expect drawn_tiles(tab) == doggy_bag_tiles
+  tab.reload()
+  open_maker(tab)
+  expect drawn_tiles(tab) == doggy_bag_tiles
+  tab.click("Copy puzzle in play")
+  expect drawn_tiles(tab) == usual_tiles
+  tab.click("Undo")
+  place(tab, "dog", "e2")
+  tab.reload()
+  open_maker(tab)
+  expect drawn_tiles(tab) == "homework d3, dog e2, vacuum b1, sock c1"
+}
+
+test "in the maker, keys undo and redo edits, and leave the game alone" {
+  tab = open_tab("/")
+  reverse_arrows(tab, [1])
+  open_maker(tab)
+  place(tab, "dog", "e2")
+  place(tab, "dog", "e3")
+  place(tab, "dog", "e3")
+  for (key, tile) in [("z", "e2"), ("2", "e2"), ("z", "d1"), ("r", "d1"), ("y", "e2")] {
+    tab.press(key)
+    expect drawn_on(tab, "dog") == tile
+  }
+
+  tab.click("Back to the game")
+  expect tally(tab) == "1 reversal"
+}
+
+test "a verdict doesn't come up over the maker" {
+  tab = open_tab("/")
+  reverse_arrows(tab, [1, 2, 2])
+  open_maker(tab)
+  wait(2s)
+  expect not tab.is_visible("Handed in!")
+}
+
+test "Undo doesn't erase what another tab did to the draft" {
+  (one, other) = (open_tab("/"), open_tab("/"))
+  open_maker(one)
+  open_maker(other)
+  place(one, "dog", "e2")
+  place(other, "sock", "e3")
+  expect drawn_tiles(one) == "homework b2, dog e2, vacuum a3, sock e3" and one.is_disabled("Undo")
+}
+
+test "a saved draft that can't be read, or breaks a rule, counts as none" {
+  tab = open_tab("/")
+  on_armchair = json.encode(Puzzle { title: "Bad", layout: usual_excuse(dog: "a1") })
+  tab.store(:local, "draft", each("[", on_armchair))
+  open_maker(tab)
+  expect drawn_tiles(tab) == usual_tiles
+}
+
+test "a draft can still be edited when the storage is full" {
+  tab = open_tab("/")
+  tab.set_storage_full(true)
+  open_maker(tab)
+  place(tab, "dog", "e2")
+  expect drawn_on(tab, "dog") == "e2"
+}
