@@ -3,6 +3,7 @@ import icons { Icon }
 import widgets/toasts
 import widgets/tooltips
 
+import ./arrow_list { ArrowList }
 import ./chalkboard { Chalkboard }
 import ./controls { Controls }
 import ./draft
@@ -10,7 +11,7 @@ import ./floor_plan { FloorPlan }
 import ./game
 import ./help { Help }
 import ./keys
-import ./maker { HomePicker, MakerTools }
+import ./maker { HomePicker, MakerTools, TitleField }
 import ./note { Note }
 import ./progress
 import ./report_card { ReportCard }
@@ -87,7 +88,9 @@ view Maker() {
   </div>
   <div class="desk">
     <MakerTools/>
+    <TitleField/>
     <HomePicker/>
+    <ArrowList/>
   </div>
 }
 

@@ -20,8 +20,7 @@ pub view Chalkboard() {
     hints.advice else "Pick an arrow to turn it around."
   }
 
-  <section class="chalkboard">
-    <h2>"Who eats whom"</h2>
+  <Board>
     <svg
       class.pairs={@seating.is_in_pairs}
       viewBox="0 0 {board_width} {@seating.height}"
@@ -48,6 +47,13 @@ pub view Chalkboard() {
       }
     </svg>
     <p role="status" class.advice={hints.advice == @caption}>{@caption}</p>
+  </Board>
+}
+
+pub view Board(children: view()) {
+  <section class="chalkboard">
+    <h2>"Who eats whom"</h2>
+    children()
   </section>
 }
 

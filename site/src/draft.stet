@@ -4,14 +4,17 @@ import extra/undo
 
 import ./changes { Change, changed, reason_for }
 import ./game
-import ./layout { Puzzle }
+import ./layout { Puzzle, Title }
 
 // A refusal is shown beside the part of the maker that it's about.
-pub type Part = things | arrows
+pub type Part = things | arrows | title
 
-live saved = storage.slot<Puzzle?>("draft", none, on.outside_change: @history.clear())
+live saved = storage.slot<Puzzle?>("draft", none, on.outside_change: forget_steps())
 var history = undo.History<Puzzle>.new()
 var refusal: (Part, Text)? = none
+
+// A run of typing is one step. This is what's in the field, and the draft from before it began.
+var typing: (Text, Puzzle)? = none
 
 // A saved draft that breaks a rule counts as none.
 live saved_puzzle: Puzzle? = if @saved.value is some(found) and found.layout.fault() is none {
@@ -21,8 +24,10 @@ live saved_puzzle: Puzzle? = if @saved.value is some(found) and found.layout.fau
 }
 
 pub live puzzle = @saved_puzzle else game.level.puzzle()
-pub live can_undo = @history.can_undo()
-pub live can_redo = @history.can_redo()
+pub live title_field: Text = if @typing is some((text, _)) { text } else { @puzzle.title }
+live is_retitled = @typing is some((_, before)) and before != @puzzle
+pub live can_undo = @history.can_undo() or @is_retitled
+pub live can_redo = @history.can_redo() and not @is_retitled
 
 pub fn refusal_about(part: Part) -> Text? {
   (about, reason) = try @refusal
@@ -49,19 +54,42 @@ pub fn make(change: Change) -> ignorable Bool {
   true
 }
 
+// Each key is saved. While the field holds no title, the draft has the one from before the typing.
+pub fn type_title(text: Str) {
+  before = if @typing is some((_, earlier)) { earlier } else { @puzzle }
+  @typing = (text, before)
+  if Title.of(text) is some(title) { return save(Puzzle { ..before, title }) }
+  save(before)
+  @refusal = (:title, "A title has 1 to 40 characters.")
+}
+
+pub fn finish_title() {
+  if @is_retitled and @typing is some((_, before)) { @history.record(before) }
+  @typing = none
+}
+
 pub fn copy_puzzle_in_play() { step_to(game.level.puzzle()) }
 
 pub fn undo_step() {
+  finish_title()
   var earlier = copy @puzzle
   if @history.undo(edit earlier) { save(earlier) }
 }
 
 pub fn redo_step() {
+  finish_title()
   var later = copy @puzzle
   if @history.redo(edit later) { save(later) }
 }
 
+// Otherwise Undo would erase what another tab has done.
+fn forget_steps() {
+  @history.clear()
+  @typing = none
+}
+
 fn step_to(take next: Puzzle) {
+  finish_title()
   if next != @puzzle { @history.record(@puzzle) }
   save(next)
 }

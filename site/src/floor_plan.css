@@ -28,7 +28,7 @@
 .floor-plan { display: block; width: 100%; max-height: max(100svh - 17rem, 20rem); touch-action: manipulation; user-select: none }
 .tile { fill: transparent; stroke-width: 5; cursor: pointer; outline: none; -webkit-tap-highlight-color: transparent }
 .tile.free { fill: #ffffff59; stroke: #fff; stroke-dasharray: 8 8; stroke-width: 3 }
-.tile.held { fill: #ffd44740; stroke: #d9a000 }
+.tile.held { stroke: #d9a000; stroke-width: 7 }
 .tile:focus-visible { stroke: var(--ink); stroke-dasharray: none; stroke-width: 6 }
 
 @media (hover: hover) {

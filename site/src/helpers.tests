@@ -1,6 +1,9 @@
 // Steps and questions that the page tests share.
+import json
 import test_tabs { BrowserTab, becomes_true, css, wait }
 
+import ./blueprint { name_of_tile }
+import ./layout { Layout, Puzzle, Title }
 import ./things { Thing }
 
 // Clicks the arrows that have these numbers on the chalkboard, and lets each move play out.
@@ -70,3 +73,31 @@ pub fn drawn_tiles(tab: BrowserTab) -> Text {
 }
 
 pub fn refusal(tab: BrowserTab) -> Text { tab.texts(css(".refusal")).join("") }
+
+pub fn add_arrow(tab: BrowserTab, eater: Str, meal: Str) {
+  tab.type("Eater", eater)
+  tab.type("Meal", meal)
+  tab.click("Add arrow")
+}
+
+pub fn listed_arrows(tab: BrowserTab) -> List<Text> { tab.texts(css(".arrows .words")) }
+
+// Makes the puzzle by the maker's own controls, starting from a copy of the first level.
+pub fn make_puzzle(tab: BrowserTab, layout: Layout) {
+  open_maker(tab)
+  tab.click(layout.home.title)
+  place(tab, "dog", "c3")
+  place(tab, "vacuum", "e2")
+  place(tab, "sock", "c1")
+  for thing in layout.cast() {
+    if layout.spot(thing) is :placed(tile) { place(tab, thing.name, name_of_tile(tile)) }
+  }
+
+  for arrow in layout.arrows[2..] { add_arrow(tab, arrow.eater.title, arrow.meal.title) }
+}
+
+// Opens the maker on this puzzle, as if it had been made earlier.
+pub fn open_draft(tab: BrowserTab, title: Title, layout: Layout) {
+  tab.store(:local, "draft", json.encode(Puzzle { title, layout }))
+  if tab.count(css(".plan")) == 0 { open_maker(tab) }
+}

@@ -2,6 +2,9 @@
 .tools button:not(.icon) { padding-inline: 0.5rem }
 .tools .end { margin-left: auto }
 
+.title { gap: 0; margin-bottom: -0.7rem }
+.title small { min-height: 1.3em; color: var(--primary-text); font-weight: 700; line-height: 1.3 }
+
 .homes { display: grid; grid-template-columns: repeat(6, minmax(0, 1fr)); gap: 0.2rem }
 .homes svg { width: 100%; height: auto; aspect-ratio: 1 }
 

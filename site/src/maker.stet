@@ -38,6 +38,23 @@ pub view MakerTools() {
   </div>
 }
 
+pub view TitleField() {
+  live refusal = draft.refusal_about(:title)
+
+  <label class="title">
+    <span>"Title"</span>
+    <input
+      autocomplete="off"
+      aria-label="Title"
+      aria-describedby="title-refusal"
+      value={draft.title_field}
+      on.input={draft.type_title(value)}
+      on.blur={draft.finish_title()}
+    />
+    <small id="title-refusal" class="refusal" role="status">{@refusal else ""}</small>
+  </label>
+}
+
 pub view HomePicker() {
   <div class="homes" role="group" aria-label="House">
     for home in Home.all {
