@@ -11,6 +11,7 @@ main { display: grid; grid-template-columns: minmax(0, 1fr) minmax(21rem, 37%); 
 .scene { gap: 0.4rem }
 .scene hgroup { justify-items: center; text-align: center }
 .scene h2 { font-size: 1.25rem; font-weight: 700 }
+.title { white-space: pre-wrap; overflow-wrap: anywhere; unicode-bidi: isolate }
 .date { margin-right: 0.2rem; padding: 0.2em 0.7em; border-radius: 1em; background: #ffd447; color: var(--ink); font-size: 0.65em; vertical-align: 0.2em }
 .scene p { max-width: 38rem; color: var(--foreground); line-height: 1.3; text-wrap: balance }
 

@@ -5,7 +5,8 @@ import widgets/tooltips
 
 import ./arrow_list { ArrowList }
 import ./chalkboard { Chalkboard }
-import ./controls { Controls }
+import ./check_panel { CheckPanel }
+import ./controls { Controls, Extras }
 import ./draft
 import ./floor_plan { FloorPlan }
 import ./game
@@ -29,10 +30,10 @@ type Overlay = report | rules
 
 var overlay: Overlay? = none
 
-// After the last day of term comes the report card.
+// After the last day of term, or a homemade puzzle, comes the report card.
 fn go_to_next_level() {
   game.dismiss_verdict()
-  if game.level.is_quiz() {
+  if game.level.origin is :quiz(_) {
     screens.take_quiz()
   } else if game.level.following() is some(level) {
     screens.play(level)
@@ -67,7 +68,8 @@ view Game() {
     <hgroup>
       <h2>
         if game.level.date() is some(date) { <span class="date">{date}</span> " " }
-        {game.level.title}
+        if game.level.origin is :homemade(_) { <span class="date">"Homemade"</span> " " }
+        <span class="title">{game.level.title}</span>
       </h2>
       <p>{game.level.tip}</p>
     </hgroup>
@@ -77,6 +79,7 @@ view Game() {
   <div class="desk">
     <Chalkboard/>
     <Controls on.next={go_to_next_level()}/>
+    <Extras/>
     <Note/>
   </div>
 }
@@ -88,6 +91,7 @@ view Maker() {
   </div>
   <div class="desk">
     <MakerTools/>
+    <CheckPanel/>
     <TitleField/>
     <HomePicker/>
     <ArrowList/>

@@ -3,6 +3,7 @@ import icons { Icon }
 
 import ./game
 import ./hints
+import ./screens
 
 pub view Controls(on.next) {
   <div class="controls">
@@ -37,4 +38,13 @@ pub view Controls(on.next) {
       <button on.click={hints.ask()}><Icon name={icons.lightbulb}/>"Hint"</button>
     }
   </div>
+}
+
+// What can be done with the puzzle in play, if it isn't one of the term's.
+pub view Extras() {
+  if game.level.origin is :homemade(_) {
+    <div class="controls extras">
+      <button on.click={screens.open_maker()}><Icon name={icons.pencil}/>"Back to the maker"</button>
+    </div>
+  }
 }

@@ -51,7 +51,7 @@ pub fn consider(link: Size?) {
 
 // Choosing the level that's in play is one more way to start it over, so Undo can take that back.
 pub fn open_level(chosen: Level) {
-  if chosen.title == @level.title { return start_over() }
+  if chosen.is_same_as(@level) { return start_over() }
   motion.halt()
   @history.clear()
   switch_to(Attempt(chosen))

@@ -34,9 +34,12 @@ pub fn Marks.new() -> Marks {
 
 // Only a win counts, and only on one of the term's levels.
 pub fn counts(attempt: Attempt) -> Bool {
-  claim result == (attempt.is_won() and any level in term { level.title == attempt.level.title })
+  claim result
+    == (attempt.is_won()
+      and attempt.level.origin is :term
+      and any level in term { level.title == attempt.level.title })
 
-  attempt.is_won() and not attempt.level.is_quiz()
+  attempt.is_won() and attempt.level.day_of_term() is not none
 }
 
 pub fn Marks.record(edit self, attempt: Attempt) {
@@ -48,6 +51,9 @@ pub fn Marks.record(edit self, attempt: Attempt) {
   } else {
     identical(self, old self)
   }
+
+  // A homemade puzzle changes no level's result, whatever it's called.
+  claim if attempt.level.origin is :homemade(_) { identical(self, old self) }
 
   // No other level's result is added, changed or lost.
   claim every other: Text { other == title or @best.get(other) == (old @best).get(other) }

@@ -1,4 +1,4 @@
-import ./levels { Level }
+import ./levels { Level, numbered_quiz }
 
 expect [5, 6, 7, 9, 10].map(reversals => grade_for(reversals, 5))
   == [:top, :good, :fair, :fair, :pass]
@@ -15,7 +15,7 @@ fn attempt_at(level: Level, numbers: [Int]) -> Attempt {
 test "the best win of a level is recorded, and an unfinished try or a quiz isn't" {
   var marks = Marks()
   marks.record(attempt_at(term[1], [1, 3, 2]))
-  marks.record(attempt_at(Level { ..term[1], title: "Pop quiz no. 1" }, [1, 3, 2, 2]))
+  marks.record(attempt_at(numbered_quiz(1, term[1].home, term[1].start, 4), [1, 3, 2, 2]))
   expect marks.best.is_empty()
 
   (slow, quick) = ([3, 1, 2, 2, 2], [1, 3, 2, 2])

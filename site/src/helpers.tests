@@ -101,3 +101,17 @@ pub fn open_draft(tab: BrowserTab, title: Title, layout: Layout) {
   tab.store(:local, "draft", json.encode(Puzzle { title, layout }))
   if tab.count(css(".plan")) == 0 { open_maker(tab) }
 }
+
+pub fn finding(tab: BrowserTab) -> Text { tab.texts(css(".finding")).join("") }
+
+pub fn run_check(tab: BrowserTab) -> Text {
+  tab.click("Check")
+  wait(1s)
+  finding(tab)
+}
+
+pub fn play_draft(tab: BrowserTab, title: Title, layout: Layout) {
+  open_draft(tab, title, layout)
+  expect run_check(tab).starts_with("Par is")
+  tab.click("Play")
+}

@@ -1,10 +1,8 @@
 // Looks ahead from the current position: briefly to spot a dead end, and at length for a hint.
 import ./game
-import ./solver { Outlook, Search }
+import ./solver { Outlook, Search, long_slices, positions_per_slice }
 
-const positions_per_slice = 200
 const brief_slices = 10
-const long_slices = 250
 
 // Each of these is tied to a revision of the game, so neither outlives the position that it's
 // about.

@@ -1,18 +1,64 @@
 // Three school weeks of puzzles. The tests check each par with the solver.
+import ./checking { Solved }
 import ./homes
 import ./house { House }
-import ./layout { Puzzle, layout_of }
+import ./layout { Layout, Puzzle, Title, layout_of }
 import ./position { Position }
 import ./setup { read_chart, read_places }
 
+// A homemade puzzle can have any title, so a title alone doesn't say which level this is.
+pub type Origin = term | quiz(number: Int) | homemade(Solved)
+
 // `par` is the fewest reversals that win.
-pub data Level { title: Text, tip: Text, home: House, start: Position, par: Size }
+pub type Level {
+  pub readonly title: Text,
+  pub readonly tip: Text,
+  pub readonly home: House,
+  pub readonly start: Position,
+  pub readonly par: Size,
+  pub readonly origin: Origin = :term,
+}
+  claim if @origin is :homemade(solved) {
+    @home == solved.layout.home.house() and identical(@start, solved.start) and @par == solved.par
+  }
+
+pub fn numbered_quiz(number: Int, home: House, start: Position, par: Size) -> Level {
+  Level {
+    title: "Pop quiz no. {number}",
+    tip: "Surprise! This one was made up on the spot. It can be done, and it won't go on your report card.",
+    home,
+    start,
+    par,
+    origin: :quiz(number),
+  }
+}
+
+pub fn homemade(title: Title, solved: Solved) -> Level {
+  claim result.title == title and result.homemade_layout() == solved.layout
+
+  Level {
+    title,
+    tip: "Somebody set this one at home. It has been checked, and it can be done.",
+    home: solved.layout.home.house(),
+    start: solved.start,
+    par: solved.par,
+    origin: :homemade(solved),
+  }
+}
+
+pub fn Level.homemade_layout(self) -> Layout? {
+  if @origin is :homemade(solved) { solved.layout } else { none }
+}
+
+pub fn Level.is_same_as(self, other: Level) -> Bool {
+  @title == other.title and @homemade_layout() == other.homemade_layout()
+}
 
 pub const weekdays: List<Text> = ["Monday", "Tuesday", "Wednesday", "Thursday", "Friday"]
 
-fn Level.day_of_term(self) -> Size? { term.find_where(level => level.title == @title) }
-
-pub fn Level.is_quiz(self) -> Bool { @day_of_term() is none }
+pub fn Level.day_of_term(self) -> Size? {
+  if @origin is :term { term.find_where(level => level.title == @title) } else { none }
+}
 
 pub fn Level.date(self) -> Text? {
   day = try @day_of_term()

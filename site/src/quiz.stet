@@ -5,7 +5,7 @@ import random { Rng }
 import ./chart { Arrow, Chart }
 import ./homes
 import ./house { House, Tile }
-import ./levels { Level }
+import ./levels { Level, numbered_quiz }
 import ./places { Places }
 import ./plays { is_shortest_win }
 import ./position { Position }
@@ -30,13 +30,7 @@ pub fn pop_quiz(number: Int) -> Level {
   loop {
     start = deal(edit rng, routes.home)
     if solve(routes, start, search_budget) is :wins_by(links) and links.size >= least_par {
-      return Level {
-        title: "Pop quiz no. {number}",
-        tip: "Surprise! This one was made up on the spot. It can be done, and it won't go on your report card.",
-        home: routes.home,
-        start,
-        par: links.size,
-      }
+      return numbered_quiz(number, routes.home, start, links.size)
     }
   }
 }

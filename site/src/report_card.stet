@@ -60,7 +60,7 @@ view Assignment(level: Level, day: Str, on.pick) {
 
   <button
     class="plain assignment"
-    aria-current={level.title == game.level.title}
+    aria-current={level.is_same_as(game.level)}
     on.click={on.pick()}
   >
     <small>{day}</small>

@@ -6,6 +6,10 @@ import ./routes { Routes }
 
 part proofs/solver
 
+// A hint, or the check of a homemade puzzle, looks at this many slices of positions.
+pub const positions_per_slice = 200
+pub const long_slices = 250
+
 pub type Outlook = wins_by(links: List<Size>) | dead_end | unknown
 
 pub spec fn Outlook.is_true_of(self, routes: Routes, start: Position) -> Bool {

@@ -2,6 +2,7 @@
 .marking { display: flex; align-items: center; justify-content: space-between; gap: 1rem; margin-bottom: 1.2rem }
 h2 { font: 800 1.8rem var(--font-heading) }
 .remark { color: var(--primary-text); font-family: var(--font-hand) }
+.verdict :global(.extras) { margin-top: 1.2rem }
 footer { display: flex; flex-wrap: wrap; justify-content: end; gap: 0.5rem; margin-top: 1.2rem }
 
 .grade {

@@ -3,6 +3,7 @@ import icons { Icon }
 import widgets/dialog
 import widgets/toasts
 
+import ./controls { Extras }
 import ./excuse { greeting }
 import ./game
 import ./grades { grade_for }
@@ -34,6 +35,7 @@ pub view Verdict(on.next) {
       <p class="grade">{@grade.mark}</p>
     </div>
     <Note/>
+    <Extras/>
     <footer>
       <button class="ghost" on.click={copy_excuse()}>
         <Icon name={icons.clipboard}/>"Copy excuse"

@@ -1,0 +1,134 @@
+import test_tabs { BrowserTab, css, open_blank_tab, open_tab, wait }
+
+import ./examples { circle, full_house }
+import ./helpers {
+  add_arrow, choose_level, drawn_tiles, finding, follow_hints, heading, make_puzzle, open_draft,
+  open_maker, pick_up, place, play_draft, reverse_arrows, run_check, tally,
+}
+
+with test_tabs
+
+const unchecked = "Not checked yet."
+
+fn can_be_used(tab: BrowserTab) -> Bool { tab.count(css(".uses button:enabled")) > 0 }
+
+test "Check gives the par, and a puzzle that can't be won can't be used" {
+  set_time_limit(120s)
+  tab = open_tab("/")
+  open_maker(tab)
+  expect not can_be_used(tab)
+  expect run_check(tab) == "Par is 3." and can_be_used(tab)
+  place(tab, "homework", "b3")
+  expect finding(tab) == unchecked and not can_be_used(tab)
+  expect run_check(tab) == "Par is 4."
+  tab.click("Play")
+  reverse_arrows(tab, [1, 2, 2, 2])
+  wait(1s)
+  expect tab.texts(css(".grade")) == ["A+"] and tab.stored(:local, "marks") is none
+  tab.click(css("dialog button", text: "Back to the maker"))
+  tab.click("Undo")
+  expect finding(tab) == unchecked
+  place(tab, "dog", "e2")
+  expect run_check(tab) == "This puzzle can't be won." and not can_be_used(tab)
+}
+
+test "the verdict outlasts a new title and a refusal, and no other edit" {
+  set_time_limit(120s)
+  tab = open_tab("/")
+  open_draft(tab, "Circle", circle())
+  expect run_check(tab) == "Par is 5."
+  tab.type("Title", "Round")
+  tab.click("Undo")
+  place(tab, "sock", "a1")
+  expect finding(tab) == "Par is 5."
+  match each(0..6) {
+    0 => tab.click("Bungalow")
+    1 => add_arrow(tab, "Sock", "Homework")
+    2 => tab.click("Turn arrow 3")
+    3 => tab.click("Remove arrow 4")
+    4 => tab.click("Copy puzzle in play")
+    else => open_draft(tab, "From another tab", full_house())
+  }
+
+  expect not finding(tab).starts_with("Par") and not can_be_used(tab)
+}
+
+test "a circle is played as a level is, and can't be checked while a thing is waiting" {
+  set_time_limit(120s)
+  tab = open_tab("/")
+  make_puzzle(tab, circle())
+  expect run_check(tab) == "Par is 5."
+  tab.click("Play")
+  expect heading(tab) == "Homemade The usual excuse" and tab.is_visible("Par is 5")
+  reverse_arrows(tab, [1])
+  expect drawn_tiles(tab) == "homework b2, dog c1, vacuum c1, sock c1"
+  expect tab.is_visible("Vacuum is inside the dog") and tab.is_visible("Dog is inside the sock")
+  tab.click("Undo")
+  tab.click("Back to the maker")
+  tab.click("Flooded house")
+  expect drawn_tiles(tab) == "homework a2, dog b1, sock d1" and tab.is_disabled("Check")
+  place(tab, "vacuum", "b2")
+  expect tab.is_enabled("Check")
+}
+
+test "hints win a homemade puzzle at par, and a level with its title is left alone" {
+  set_time_limit(120s)
+  tab = open_tab("/")
+  play_draft(tab, "The final exam", circle())
+  follow_hints(tab)
+  expect tab.is_visible("5 reversals, and par is 5.")
+  tab.click("Next")
+  expect tab.is_visible("0 of 15 handed in, 0 at par")
+  expect tab.count(css(".assignment[aria-current=true]")) == 0
+  tab.click("Close")
+  choose_level(tab, "The final exam")
+  expect heading(tab) == "Week 3, Friday The final exam" and tab.is_visible("Par is 9")
+}
+
+test "on a phone, each of nine arrows can be read and tapped" {
+  set_time_limit(180s)
+  tab = open_blank_tab()
+  tab.add_touch_screen()
+  tab.resize(360, 740)
+  tab.visit("/")
+  tab.set_frame_rate(4)
+  play_draft(tab, "W".repeat(40), full_house())
+  expect tab.is_visible("Par is 6") and not tab.overflows_horizontally(css("html"))
+  targets = tab.bounding_boxes(css(".arrow .target"))
+  expect targets.size == 9 and targets.all(box => box.width >= 40.0 and box.height >= 38.0)
+  expect targets.all(box => targets.count(other => other.overlaps(box)) == 1)
+  expect tab.bounding_boxes(css(".numeral")).all(box => box.height >= 14.0)
+  for number in 1..=9 {
+    arrow = css(".arrow[data-number='{number}']")
+    before = tab.attribute(arrow, "aria-label")
+    tab.tap(arrow)
+    expect tab.attribute(arrow, "aria-label") != before and tally(tab) == "1 reversal"
+    tab.tap("Undo")
+  }
+
+  for number in [1, 2, 2, 5, 2, 2] { tab.tap(css(".arrow[data-number='{number}']")) }
+  wait(2s)
+  expect tab.texts(css(".grade")) == ["A+"]
+}
+
+test "an edit stops a check, and no verdict comes later" {
+  set_time_limit(120s)
+  tab = open_tab("/")
+  open_draft(tab, "Too big", full_house(homework: "f4"))
+  tab.click("Check")
+  wait(5ms)
+  pick_up(tab, "homework")
+  expect finding(tab) == "Checking…"
+  place(tab, "homework", "e3")
+  expect finding(tab) == unchecked
+  wait(1m)
+  expect finding(tab) == unchecked and not can_be_used(tab)
+  expect run_check(tab) == "Par is 6."
+}
+
+test "a puzzle that's too big to check isn't called unwinnable, and can't be used" {
+  set_time_limit(300s)
+  tab = open_tab("/")
+  open_draft(tab, "Too big", full_house(homework: "f4"))
+  expect run_check(tab) == "This puzzle is too big to check." and not can_be_used(tab)
+}
