@@ -14,6 +14,10 @@ main { display: grid; grid-template-columns: minmax(0, 1fr) minmax(21rem, 37%); 
 .title { white-space: pre-wrap; overflow-wrap: anywhere; unicode-bidi: isolate }
 .date { margin-right: 0.2rem; padding: 0.2em 0.7em; border-radius: 1em; background: #ffd447; color: var(--ink); font-size: 0.65em; vertical-align: 0.2em }
 .scene p { max-width: 38rem; color: var(--foreground); line-height: 1.3; text-wrap: balance }
+.checking { --portrait-size: 6rem; grid-column: 1 / -1; display: grid; justify-items: center; gap: 1rem; padding-block: 18svh }
+
+/* A notice may hold a whole link. */
+.page :global(.toast) { overflow-wrap: anywhere }
 
 @media (max-width: 760px) {
   .page { padding: 0.5rem 0.75rem 1.5rem }

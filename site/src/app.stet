@@ -26,10 +26,6 @@ import ./verdict { Verdict }
 // Nothing is saved but the player's results, the draft and whether the sound is on.
 claim never uses Storage.set except [progress.record_if_won, draft.save, sound.toggle]
 
-type Overlay = report | rules
-
-var overlay: Overlay? = none
-
 // After the last day of term, or a homemade puzzle, comes the report card.
 fn go_to_next_level() {
   game.dismiss_verdict()
@@ -38,7 +34,7 @@ fn go_to_next_level() {
   } else if game.level.following() is some(level) {
     screens.play(level)
   } else {
-    @overlay = :report
+    screens.show_overlay(:report)
   }
 }
 
@@ -49,12 +45,13 @@ view Page() {
       match screens.showing {
         :game => <Game/>
         :maker => <Maker/>
+        :checking => <Checking/>
       }
     </main>
-    if @overlay == Overlay.report {
-      <ReportCard on.close={@overlay = none}/>
-    } else if @overlay == Overlay.rules {
-      <Help on.close={@overlay = none}/>
+    if screens.overlay == screens.Overlay.report {
+      <ReportCard on.close={screens.show_overlay(none)}/>
+    } else if screens.overlay == screens.Overlay.rules {
+      <Help on.close={screens.show_overlay(none)}/>
     } else if game.shows_verdict and screens.showing == :game {
       <Verdict on.next={go_to_next_level()}/>
     }
@@ -98,6 +95,14 @@ view Maker() {
   </div>
 }
 
+view Checking() {
+  <div class="checking">
+    <Portrait thing={:homework} mood={:scared}/>
+    <p role="status">"Checking that this puzzle can be won…"</p>
+    <button on.click={screens.back_to_game()}>"Cancel"</button>
+  </div>
+}
+
 view Masthead() {
   <header>
     <Portrait thing={:homework} mood={:hungry}/>
@@ -114,10 +119,10 @@ view Masthead() {
     >
       <Icon name={if sound.is_on { icons.volume_2 } else { icons.volume_x }}/>
     </button>
-    <button aria-label="Rules" on.click={@overlay = :rules}>
+    <button aria-label="Rules" on.click={screens.show_overlay(:rules)}>
       <Icon name={icons.book_open}/><span class="wide-only">"Rules"</span>
     </button>
-    <button aria-label="Levels" on.click={@overlay = :report}>
+    <button aria-label="Levels" on.click={screens.show_overlay(:report)}>
       <Icon name={icons.graduation_cap}/><span class="wide-only">"Levels"</span>
     </button>
   </header>

@@ -6,6 +6,7 @@ import ./draft
 import ./layout { Layout }
 import ./levels { Level, homemade }
 import ./screens
+import ./sharing { CopyLink }
 
 var finding: Finding? = none
 
@@ -60,6 +61,7 @@ pub view CheckPanel() {
       >
         <Icon name={icons.play}/>"Play"
       </button>
+      <CopyLink level={@level}/>
     </div>
   </section>
 }

@@ -7,5 +7,5 @@ button:not(.icon) { padding-inline: 0.6rem }
 
 /* Where it's tight, a button that has a word does without its icon. */
 @container (max-width: 24rem) {
-  button:not(.icon) :global(svg) { display: none }
+  button:not(.icon) :global(svg), .extras :global(svg) { display: none }
 }

@@ -4,6 +4,7 @@ import icons { Icon }
 import ./game
 import ./hints
 import ./screens
+import ./sharing { CopyLink }
 
 pub view Controls(on.next) {
   <div class="controls">
@@ -42,9 +43,11 @@ pub view Controls(on.next) {
 
 // What can be done with the puzzle in play, if it isn't one of the term's.
 pub view Extras() {
-  if game.level.origin is :homemade(_) {
-    <div class="controls extras">
+  if game.level.origin is :term { return }
+  <div class="controls extras">
+    if game.level.origin is :homemade(_) {
       <button on.click={screens.open_maker()}><Icon name={icons.pencil}/>"Back to the maker"</button>
-    </div>
-  }
+    }
+    <CopyLink level={game.level}/>
+  </div>
 }

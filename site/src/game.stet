@@ -3,13 +3,13 @@ import extra/undo
 
 import ./attempt { Attempt }
 import ./events { stages_of_move }
-import ./levels { Level, term }
+import ./levels { Level }
 import ./motion
 import ./progress
 import ./pursuits { pursuits_if_reversed, pursuits_in }
 import ./sound
 
-pub var current = Attempt(term[progress.first_unfinished else 0])
+pub var current = Attempt(progress.usual_level)
 var history = undo.History<Attempt>.new()
 
 // This goes up at every move, undo or change of level.

@@ -5,6 +5,7 @@ import test_tabs { css, open_tab, wait }
 import ./helpers { choose_level, drawn_on, is_drawn_swallowed, reverse_arrows, tally }
 import ./blueprint { tile_named }
 import ./grades { Marks }
+import ./levels { term }
 import ./position { Position }
 import ./routes { Routes }
 

@@ -4,6 +4,7 @@ import test_tabs { BrowserTab, becomes_true, css, wait }
 
 import ./blueprint { name_of_tile }
 import ./layout { Layout, Puzzle, Title }
+import ./links { write_code }
 import ./things { Thing }
 
 // Clicks the arrows that have these numbers on the chalkboard, and lets each move play out.
@@ -114,4 +115,23 @@ pub fn play_draft(tab: BrowserTab, title: Title, layout: Layout) {
   open_draft(tab, title, layout)
   expect run_check(tab).starts_with("Par is")
   tab.click("Play")
+}
+
+// The address that Copy link gives, without the site's name.
+pub fn copy_link(tab: BrowserTab) -> Text {
+  tab.click("Copy link")
+  (site, some(code)) = (tab.copied() else "").cut('#') else panic("no link was copied")
+  expect site.starts_with("http") and site.ends_with("/")
+  "/#{code}"
+}
+
+pub fn link_to(title: Title, layout: Layout) -> Text {
+  "/#{write_code(:homemade(Puzzle { title, layout }))}"
+}
+
+pub fn chalked_arrows(tab: BrowserTab) -> List<Text> {
+  List.filled_by(tab.count(css(".arrow")), link => {
+    label = tab.attribute(css(".arrow[data-number='{link + 1}']"), "aria-label") else ""
+    label.replace("Reverse: ", "")
+  })
 }

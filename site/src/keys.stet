@@ -21,6 +21,7 @@ live arrow_commands = List.filled_by(game.level.start.chart.arrows.size, link =>
 
 live commands = match screens.showing {
   :game => @arrow_commands + standing_commands
+  :checking => []
   :maker => standing_commands.filter(command => command.id is :undo | :redo)
 }
 

@@ -13,6 +13,10 @@ import ./routes { Routes }
 import ./solver { solve }
 import ./things { Thing }
 
+pub const last_quiz_number = 99_999
+
+pub type QuizNumber = Int where 1 <= it <= last_quiz_number
+
 const least_par = 5
 
 // This is enough to find a par of five or six, and often more. Harder deals are thrown away.

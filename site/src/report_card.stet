@@ -13,21 +13,6 @@ pub view ReportCard(on.close) {
   live handed_in = term.count(level => progress.best.has(level.title))
   live at_par = term.count(level => progress.best.get(level.title) == level.par)
 
-  fn play(level: Level) {
-    screens.play(level)
-    on.close()
-  }
-
-  fn take_quiz() {
-    screens.take_quiz()
-    on.close()
-  }
-
-  fn open_maker() {
-    screens.open_maker()
-    on.close()
-  }
-
   <dialog.Dialog class="report" aria-label="Your report card" on.close={on.close()}>
     <header>
       <hgroup>
@@ -43,14 +28,14 @@ pub view ReportCard(on.close) {
       <div class="week">
         for day, name in weekdays key day {
           level = term[week * weekdays.size + day]
-          <Assignment level={level} day={name} on.pick={play(level)}/>
+          <Assignment level={level} day={name} on.pick={screens.play(level)}/>
         }
       </div>
     }
     <footer>
       <p>"Want more? Each pop quiz is a new puzzle."</p>
-      <button on.click={take_quiz()}><Icon name={icons.dices}/>"Take a pop quiz"</button>
-      <button on.click={open_maker()}><Icon name={icons.pencil}/>"Make a puzzle"</button>
+      <button on.click={screens.take_quiz()}><Icon name={icons.dices}/>"Take a pop quiz"</button>
+      <button on.click={screens.open_maker()}><Icon name={icons.pencil}/>"Make a puzzle"</button>
     </footer>
   </dialog.Dialog>
 }

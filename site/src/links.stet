@@ -1,0 +1,33 @@
+// What follows the # in a link. It holds no par, since the page works that out again.
+import bytes { Bytes }
+import codec
+
+import ./layout { Puzzle }
+import ./levels { Level }
+import ./quiz { QuizNumber }
+
+pub type Shared = quiz(QuizNumber) | homemade(Puzzle)
+Shared is Bytes
+
+// The term's levels have no links.
+pub fn shared_for(level: Level) -> Shared? {
+  match level.origin {
+    :term => none
+    :quiz(number) => :quiz(number)
+    :homemade(solved) => :homemade(Puzzle { title: level.title, layout: solved.layout })
+  }
+}
+
+// The code starts with its own length, so that one that's cut short is never taken for another.
+pub fn write_code(shared: Shared) -> Text {
+  claim read_code(result) == shared
+
+  body = codec.base64_with(bytes.encode(shared), codec.base64_url_safe)
+  "{body.size}.{body}"
+}
+
+pub fn read_code(code: Str) -> Shared? {
+  (size, some(body)) = code.cut('.') else return none
+  if size.to_int() != body.size { return none }
+  bytes.try_decode<Shared>(try codec.from_base64_exact(body, codec.base64_url_safe))
+}
