@@ -1,5 +1,6 @@
 // The page: the house on one side, the chart on the other, and whichever dialog is open.
 import icons { Icon }
+import widgets/dialog
 import widgets/toasts
 import widgets/tooltips
 
@@ -18,13 +19,23 @@ import ./progress
 import ./report_card { ReportCard }
 import ./roster { Roster }
 import ./screens
+import ./shelf
 import ./sound
 import ./sprites { Portrait }
 import ./stage { Stage }
 import ./verdict { Verdict }
 
-// Nothing is saved but the player's results, the draft and whether the sound is on.
-claim never uses Storage.set except [progress.record_if_won, draft.save, sound.toggle]
+// Nothing is saved but the player's results, the draft, whether the sound is on, and files. Those
+// are the kept puzzles, which storage.records writes by a task that a claim can't name.
+claim never uses Storage.set except [
+  progress.record_if_won,
+  draft.save,
+  sound.toggle,
+  Storage.set_file,
+]
+
+// A kept puzzle is only deleted after a yes.
+claim before shelf.delete(_) { dialog.confirm returned true }
 
 // After the last day of term, or a homemade puzzle, comes the report card.
 fn go_to_next_level() {
@@ -55,6 +66,7 @@ view Page() {
     } else if game.shows_verdict and screens.showing == :game {
       <Verdict on.next={go_to_next_level()}/>
     }
+    <dialog.ConfirmDialog/>
     <toasts.ToastList/>
     <tooltips.Tooltips/>
   </div>

@@ -6,7 +6,7 @@ import ./draft
 import ./layout { Layout }
 import ./levels { Level, homemade }
 import ./screens
-import ./sharing { CopyLink }
+import ./sharing { CopyLink, Keep }
 
 var finding: Finding? = none
 
@@ -61,6 +61,7 @@ pub view CheckPanel() {
       >
         <Icon name={icons.play}/>"Play"
       </button>
+      <Keep level={@level}/>
       <CopyLink level={@level}/>
     </div>
   </section>

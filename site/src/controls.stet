@@ -4,7 +4,7 @@ import icons { Icon }
 import ./game
 import ./hints
 import ./screens
-import ./sharing { CopyLink }
+import ./sharing { CopyLink, Keep }
 
 pub view Controls(on.next) {
   <div class="controls">
@@ -46,7 +46,10 @@ pub view Extras() {
   if game.level.origin is :term { return }
   <div class="controls extras">
     if game.level.origin is :homemade(_) {
-      <button on.click={screens.open_maker()}><Icon name={icons.pencil}/>"Back to the maker"</button>
+      <button on.click={screens.open_maker()}>
+        <Icon name={icons.pencil}/>"Back to the maker"
+      </button>
+      <Keep level={game.level}/>
     }
     <CopyLink level={game.level}/>
   </div>

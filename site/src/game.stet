@@ -7,6 +7,7 @@ import ./levels { Level }
 import ./motion
 import ./progress
 import ./pursuits { pursuits_if_reversed, pursuits_in }
+import ./shelf
 import ./sound
 
 pub var current = Attempt(progress.usual_level)
@@ -63,6 +64,7 @@ pub fn reverse_link(link: Size) {
   @history.record(@current)
   switch_to(next)
   progress.record_if_won(@current)
+  shelf.record_if_won(@current)
 }
 
 // Starting over is a step like any other, so Undo takes it back.
@@ -74,12 +76,18 @@ pub fn start_over() {
 
 pub fn undo_step() {
   var earlier = copy @current
-  if @history.undo(edit earlier) { glide_to(earlier) }
+  if @history.undo(edit earlier) { return_to(earlier) }
 }
 
 pub fn redo_step() {
   var later = copy @current
-  if @history.redo(edit later) { glide_to(later) }
+  if @history.redo(edit later) { return_to(later) }
+}
+
+// Undo or Redo may bring back a win from before its puzzle was kept.
+fn return_to(step: Attempt) {
+  glide_to(step)
+  shelf.record_if_won(@current)
 }
 
 fn glide_to(next: Attempt) {

@@ -1,4 +1,5 @@
 // What a homemade puzzle is made of, and the rules that it has to obey.
+import bytes { Bytes }
 import json { Json }
 
 import ./chart { Arrow, Chart }
@@ -21,6 +22,7 @@ pub type Spot = absent | waiting | placed(Tile)
 
 // Two puzzles are the same if their layouts are equal. The spots are in pecking order.
 pub data Layout { home: Home, spots: [Spot; 8], arrows: List<Arrow> }
+pub Layout is Bytes
 
 pub type Title = Text where 1 <= it.char_count() <= 40
 

@@ -24,5 +24,12 @@ h3 { margin: 0.9rem 0 0; font-size: 0.95rem }
 .assignment:hover { border-color: var(--button-edge) }
 .assignment[aria-current="true"] { border-color: var(--button-edge); background: light-dark(#ffefb3, #ffd44726) }
 .assignment small { color: var(--muted-foreground) }
-.cast { --portrait-size: 1.25rem; display: flex }
+.assignment strong { white-space: pre-wrap; overflow-wrap: anywhere }
+.cast { --portrait-size: 1.25rem; display: flex; flex-wrap: wrap }
 .mark { position: absolute; inset: 0.15rem 0.5rem auto auto; color: var(--primary-text); font: 800 1.3rem var(--font-hand); rotate: -10deg }
+
+.mine { grid-template-columns: repeat(auto-fill, minmax(9.2rem, 1fr)); outline: none }
+.mine p { grid-column: 1 / -1; margin: 0; color: var(--muted-foreground) }
+.kept { position: relative; display: grid }
+.kept .cast { padding-right: 1.4rem }
+.delete { position: absolute; inset: auto 0.15rem 0.15rem auto }

@@ -1,13 +1,17 @@
-// Every level with its best grade. Any of them can be played at any time.
+// Every level and kept puzzle, with its best grade. Any of them can be played at any time.
 import icons { Icon }
 import widgets/dialog
 
 import ./game
 import ./grades { grade_for }
-import ./levels { Level, term, weekdays }
+import ./keeping { key_for }
+import ./layout { Puzzle }
+import ./levels { term, weekdays }
 import ./progress
 import ./screens
+import ./shelf
 import ./sprites { Portrait }
+import ./things { Thing }
 
 pub view ReportCard(on.close) {
   live handed_in = term.count(level => progress.best.has(level.title))
@@ -28,10 +32,19 @@ pub view ReportCard(on.close) {
       <div class="week">
         for day, name in weekdays key day {
           level = term[week * weekdays.size + day]
-          <Assignment level={level} day={name} on.pick={screens.play(level)}/>
+          <Assignment
+            label={name}
+            title={level.title}
+            cast={level.start.places.things()}
+            par={level.par}
+            best={progress.best.get(level.title)}
+            is_current={level.is_same_as(game.level)}
+            on.pick={screens.play(level)}
+          />
         }
       </div>
     }
+    <MyPuzzles/>
     <footer>
       <p>"Want more? Each pop quiz is a new puzzle."</p>
       <button on.click={screens.take_quiz()}><Icon name={icons.dices}/>"Take a pop quiz"</button>
@@ -40,24 +53,56 @@ pub view ReportCard(on.close) {
   </dialog.Dialog>
 }
 
-view Assignment(level: Level, day: Str, on.pick) {
-  live best = progress.best.get(level.title)
+view MyPuzzles() {
+  <h3>"My puzzles"</h3>
+  <div class="week mine" tabindex="-1">
+    for kept in shelf.by_title key key_for(kept.puzzle.layout) {
+      Puzzle { title, layout } = kept.puzzle
+      <div class="kept">
+        <Assignment
+          label={layout.home.title}
+          title={title}
+          cast={layout.cast()}
+          par={kept.par}
+          best={kept.best}
+          is_current={game.level.homemade_layout() == layout}
+          on.pick={screens.play_kept(kept.puzzle)}
+        />
+        <button
+          class="ghost icon small delete"
+          aria-label="Delete {title}"
+          on.click={shelf.ask_to_delete(kept.puzzle)}
+        >
+          <Icon name={icons.trash_2}/>
+        </button>
+      </div>
+    }
+    if shelf.by_title.is_empty() {
+      <p>"Puzzles that you keep will be here, yours or a friend's."</p>
+    }
+  </div>
+}
 
-  <button
-    class="plain assignment"
-    aria-current={level.is_same_as(game.level)}
-    on.click={on.pick()}
-  >
-    <small>{day}</small>
-    <strong>{level.title}</strong>
+view Assignment(
+  label: Str,
+  title: Str,
+  cast: [Thing],
+  par: Size,
+  best: Size?,
+  is_current: Bool,
+  on.pick,
+) {
+  <button class="plain assignment" aria-current={is_current} on.click={on.pick()}>
+    <small>{label}</small>
+    <strong>{title}</strong>
     <span class="cast">
-      for thing in level.start.places.things() { <Portrait thing={thing}/> }
+      for thing in cast { <Portrait thing={thing}/> }
     </span>
-    if @best is some(best) {
-      <small class="result">"Best {best}, par {level.par}"</small>
-      <span class="mark">{grade_for(best, level.par).mark}</span>
+    if best is some(fewest) {
+      <small class="result">"Best {fewest}, par {par}"</small>
+      <span class="mark">{grade_for(fewest, par).mark}</span>
     } else {
-      <small>"Par {level.par}"</small>
+      <small>"Par {par}"</small>
     }
   </button>
 }

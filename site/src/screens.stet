@@ -26,6 +26,16 @@ pub fn play(level: Level) {
   begin(level)
 }
 
+// What's saved isn't trusted either, so a kept puzzle is checked again unless it's in play.
+pub fn play_kept(puzzle: Puzzle) {
+  if game.level.origin is :homemade(solved) and solved.layout == puzzle.layout {
+    return play(homemade(puzzle.title, solved))
+  }
+
+  drop_link()
+  check_and_begin(puzzle)
+}
+
 pub fn take_quiz() { play(pop_quiz(1 + Random.below(last_quiz_number))) }
 
 pub fn open_maker() {
@@ -43,10 +53,16 @@ task follow_link {
   restart on router.fragment()
 
   code = router.fragment()
-  if code.is_empty() {
-    if @showing == :checking { back_to_game() }
-    return
+  if not code.is_empty() {
+    open_link(code)
+  } else if @showing == :checking and router.arrival == :back_forward {
+    back_to_game()
   }
+}
+
+fn open_link(code: Str) {
+  // Opening a link alters nothing that's saved.
+  claim never uses Storage.set
 
   check_and_begin.stop()
   match read_code(code) {

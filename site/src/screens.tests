@@ -14,7 +14,7 @@ const odd_title = "Zoë's <b>50% & #1?"
 const first_day = "Week 1, Monday The usual excuse"
 const checking_words = "Checking that this puzzle can be won…"
 
-fn open_link(link: Str, browser: Str = "tab") -> BrowserTab {
+fn tab_at(link: Str, browser: Str = "tab") -> BrowserTab {
   tab = open_tab(link, browser: browser)
   wait(1s)
   tab
@@ -30,7 +30,7 @@ test "a link opens the same puzzle in another browser, unless it's cut short" {
   mine.type("Title", odd_title)
   link = copy_link(mine)
 
-  theirs = open_link(link, browser: "friend")
+  theirs = tab_at(link, browser: "friend")
   expect heading(theirs) == "Homemade {odd_title}" and theirs.is_visible("Par is 5")
   expect drawn_tiles(theirs) == "homework a2, dog b1, vacuum c2, sock d1"
   expect chalked_arrows(theirs)
@@ -39,13 +39,13 @@ test "a link opens the same puzzle in another browser, unless it's cut short" {
   reverse_arrows(theirs, [1])
   expect copy_link(theirs) == link
 
-  cut = open_link(link[..link.size - 1], browser: "stranger")
+  cut = tab_at(link[..link.size - 1], browser: "stranger")
   expect notice(cut).contains("That link is cut short") and heading(cut) == first_day
 }
 
 test "a link opens again on a reload, at its start, until another puzzle is picked" {
   set_time_limit(120s)
-  tab = open_link(link_to("The usual excuse", circle()))
+  tab = tab_at(link_to("The usual excuse", circle()))
   reverse_arrows(tab, [4])
   tab.click("Back to the maker")
   place(tab, "dog", "e3")
@@ -77,7 +77,7 @@ test "a link that breaks a rule or gets no par gives a notice and the usual leve
 
 test "a link that's too big to check isn't opened" {
   set_time_limit(300s)
-  tab = open_link(link_to("Too big", full_house(homework: "f4")))
+  tab = tab_at(link_to("Too big", full_house(homework: "f4")))
   expect notice(tab).contains("too big to check") and heading(tab) == first_day
 }
 
@@ -121,7 +121,7 @@ test "a pop quiz's link opens the same quiz" {
   expect not mine.is_visible("Copy link")
   mine.click("Levels")
   mine.click("Take a pop quiz")
-  theirs = open_link(copy_link(mine), browser: "friend")
+  theirs = tab_at(copy_link(mine), browser: "friend")
   expect heading(theirs) == heading(mine) and heading(mine).starts_with("Pop quiz no. ")
   expect drawn_tiles(theirs) == drawn_tiles(mine) and chalked_arrows(theirs) == chalked_arrows(mine)
   expect theirs.texts(css(".tally")) == mine.texts(css(".tally"))

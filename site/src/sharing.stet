@@ -1,10 +1,12 @@
-// The button that copies a puzzle's link.
+// The buttons that keep a puzzle and copy its link. They're disabled while there's no level.
 import browser
 import icons { Icon }
 import widgets/toasts
 
+import ./game
 import ./levels { Level }
 import ./links { shared_for, write_code }
+import ./shelf
 
 action copy_link(level: Level) {
   skip if running
@@ -22,4 +24,14 @@ pub view CopyLink(level: Level?) {
   <button disabled={level is none} on.click={if level is some(chosen) { copy_link(chosen) }}>
     <Icon name={icons.link}/>"Copy link"
   </button>
+}
+
+pub view Keep(level: Level?) {
+  fn keep() {
+    if level is some(chosen) and chosen.origin is :homemade(solved) {
+      shelf.keep(chosen.title, solved, game.current)
+    }
+  }
+
+  <button disabled={level is none} on.click={keep()}><Icon name={icons.bookmark}/>"Keep"</button>
 }

@@ -1,0 +1,162 @@
+import json
+import test_tabs { BrowserTab, css, open_tab, wait }
+
+import ./examples { circle, usual_excuse }
+import ./helpers { heading, link_to, open_draft, run_check }
+import ./layout { Layout, Puzzle }
+
+with test_tabs
+
+const at_par = [4, 1, 2, 2, 2]
+
+// Each puzzle's title, grade and result, as the report card shows them.
+fn my_puzzles(tab: BrowserTab) -> List<Text> {
+  tab.click("Levels")
+  lines = List.filled_by(tab.count(css(".kept")), at => {
+    tab.texts(css(".kept:nth-child({at + 1}) :is(strong, small:last-of-type, .mark)")).join(" | ")
+  })
+
+  tab.click("Close")
+  lines
+}
+
+fn keep_draft(tab: BrowserTab, title: Title, layout: Layout) {
+  open_draft(tab, title, layout)
+  expect run_check(tab).starts_with("Par is")
+  tab.click("Keep")
+}
+
+fn win(tab: BrowserTab, numbers: [Int]) {
+  for number in numbers { tab.press("{number}") }
+  wait(2s)
+  expect tab.is_visible("Handed in!")
+  tab.press("escape")
+}
+
+fn open_slow_tab(address: Str) -> BrowserTab {
+  tab = open_tab(address)
+  tab.set_frame_rate(4)
+  wait(1s)
+  tab
+}
+
+test "a kept puzzle has a result of its own, and keeping it again only renames it" {
+  set_time_limit(180s)
+  tab = open_slow_tab("/")
+  keep_draft(tab, "The final exam", circle())
+  expect tab.is_visible("It's kept under My puzzles.")
+    and my_puzzles(tab) == ["The final exam | Par 5"]
+  tab.click("Play")
+  win(tab, at_par)
+  expect my_puzzles(tab) == ["The final exam | Best 5, par 5 | A+"]
+  tab.reload()
+  expect my_puzzles(tab) == ["The final exam | Best 5, par 5 | A+"]
+  tab.click("Levels")
+  expect tab.is_visible("0 of 15 handed in, 0 at par")
+  tab.click(css(".week:not(.mine) strong", text: "The final exam"))
+  expect heading(tab) == "Week 3, Friday The final exam" and tab.is_visible("Par is 9")
+
+  keep_draft(tab, "Round and round", circle())
+  expect my_puzzles(tab) == ["Round and round | Best 5, par 5 | A+"]
+  keep_draft(tab, "Round and round", usual_excuse(homework: "b3"))
+  expect my_puzzles(tab).sorted()
+    == ["Round and round | Best 5, par 5 | A+", "Round and round | Par 4"]
+  tab.click("Play")
+  win(tab, [1, 2, 2, 2])
+  expect my_puzzles(tab).sorted()
+    == ["Round and round | Best 4, par 4 | A+", "Round and round | Best 5, par 5 | A+"]
+}
+
+test "a friend's puzzle is only saved when it's kept, and a win on the screen counts" {
+  set_time_limit(120s)
+  tab = open_slow_tab(link_to("From Zoë", circle()))
+  win(tab, at_par)
+  expect my_puzzles(tab).is_empty()
+  tab.click("Keep")
+  expect my_puzzles(tab) == ["From Zoë | Best 5, par 5 | A+"]
+  tab.visit(link_to("Another name", circle()))
+  wait(1s)
+  expect heading(tab) == "Homemade Another name"
+    and my_puzzles(tab) == ["From Zoë | Best 5, par 5 | A+"]
+}
+
+test "a win that's undone doesn't count, until Redo brings it back" {
+  set_time_limit(120s)
+  tab = open_slow_tab(link_to("Circle", circle()))
+  win(tab, at_par)
+  tab.click("Undo")
+  tab.click("Keep")
+  expect my_puzzles(tab) == ["Circle | Par 5"]
+  tab.click("Redo")
+  expect my_puzzles(tab) == ["Circle | Best 5, par 5 | A+"]
+}
+
+test "a level and an exact copy of it don't share a result, and older results still show" {
+  set_time_limit(120s)
+  tab = open_slow_tab("/")
+  marks = `{"best":{"Moving target":5}}`
+  tab.store(:local, "marks", marks)
+  win(tab, [1, 2, 2])
+  keep_draft(tab, "The usual excuse", usual_excuse())
+  expect my_puzzles(tab) == ["The usual excuse | Par 3"]
+  tab.click("Levels")
+  expect tab.texts(css(".result")) == ["Best 3, par 3", "Best 5, par 4"]
+}
+
+test "picking a kept puzzle checks it again, and takes a link's place" {
+  set_time_limit(120s)
+  tab = open_slow_tab(link_to("Linked", usual_excuse()))
+  forged = Kept { puzzle: Puzzle { title: "Forged", layout: circle() }, par: 2 }
+  tab.store_file("puzzles/{key_for(circle())}", json.encode(forged).bytes)
+  tab.click("Levels")
+  tab.click(css(".kept strong"))
+  wait(1s)
+  expect heading(tab) == "Homemade Forged" and tab.is_visible("Par is 5") and tab.address() == "/"
+}
+
+test "deleting asks first, and a later win doesn't bring the puzzle back" {
+  set_time_limit(120s)
+  tab = open_slow_tab("/")
+  keep_draft(tab, "Other", usual_excuse())
+  keep_draft(tab, "Circle", circle())
+  tab.click("Play")
+  for (answer, left) in [("Cancel", 2), ("Delete", 1)] {
+    tab.click("Levels")
+    tab.click("Delete Circle")
+    tab.click(answer)
+    expect tab.count(css(".kept")) == left
+    tab.click("Close")
+  }
+
+  win(tab, at_par)
+  tab.reload()
+  expect my_puzzles(tab) == ["Other | Par 3"]
+}
+
+test "two tabs that keep and win at the same time lose nothing" {
+  set_time_limit(120s)
+  one = open_slow_tab(link_to("One", circle()))
+  other = open_slow_tab(link_to("Other", usual_excuse()))
+  one.click("Keep")
+  other.click("Keep")
+  for number in [4, 1, 2, 2] { one.press("{number}") }
+  for number in [1, 2, 2] { other.press("{number}") }
+  one.press("2")
+  for tab in [one, other] {
+    tab.reload()
+    expect my_puzzles(tab) == ["One | Best 5, par 5 | A+", "Other | Best 3, par 3 | A+"]
+  }
+}
+
+test "a puzzle that couldn't be saved isn't said to be kept" {
+  set_time_limit(120s)
+  tab = open_slow_tab(link_to("Circle", circle()))
+  tab.set_storage_full(true)
+  tab.click("Keep")
+  wait(1s)
+  expect not tab.is_visible("It's kept under My puzzles.")
+  tab.set_storage_full(false)
+  tab.click("Keep")
+  wait(1s)
+  expect tab.is_visible("It's kept under My puzzles.")
+}
