@@ -38,6 +38,16 @@ fn proposed(layout: Layout, change: Change) -> Layout {
     }
   }
 
+  claim match change {
+    :choose_home(_) | :place(_, _) => result.arrows == layout.arrows
+    :remove(gone) =>
+      result.arrows == layout.arrows.filter(it => it.eater != gone and it.meal != gone)
+    :add_arrow(arrow) => result.arrows == layout.arrows + [arrow]
+    :turn_arrow(link) =>
+      result.arrows == layout.arrows.with_item_at(link, layout.arrows[link].reversed())
+    :remove_arrow(link) => result.arrows == layout.arrows.without(link)
+  }
+
   var next = copy layout
   match change {
     :choose_home(home) => {

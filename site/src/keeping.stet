@@ -17,7 +17,9 @@ pub fn key_for(layout: Layout) -> Text {
 }
 
 pub proof fn different_puzzles_have_different_keys(one: Layout, other: Layout) {
-  claim if key_for(one) == key_for(other) { one == other }
+  claim if key_for(one) == key_for(other) {
+    bytes.try_decode<Layout>(bytes.encode(one)) == one and one == other
+  }
 }
 
 // `earlier` is what's stored under this puzzle's key, if anything is.

@@ -113,8 +113,21 @@ pub fn Layout.start(self) -> Position? {
 
   if @fault() is not none or not @waiting().is_empty() { return none }
   var chart = Chart(), places = Places()
-  for arrow in @arrows { _ = chart.add(arrow) }
-  for thing in Thing.all {
+  for link, arrow in @arrows {
+    invariant chart.arrows == @arrows[..link]
+
+    _ = chart.add(arrow)
+  }
+
+  for at, thing in Thing.all {
+    invariant every other: Thing {
+      if Int(other) < at and @spot(other) is :placed(tile) {
+        places.get(other) == Place.floor(tile)
+      } else {
+        places.get(other) is none
+      }
+    }
+
     if @spot(thing) is :placed(tile) { places.put_on_floor(thing, tile) }
   }
 

@@ -19,7 +19,10 @@ pub type Level {
   pub readonly origin: Origin = :term,
 }
   claim if @origin is :homemade(solved) {
-    @home == solved.layout.home.house() and identical(@start, solved.start) and @par == solved.par
+    @home == solved.layout.home.house()
+      and identical(@start, solved.start)
+      and @par == solved.par
+      and 1 <= @title.char_count() <= 40
   }
 
 pub fn numbered_quiz(number: Int, home: House, start: Position, par: Size) -> Level {

@@ -11,6 +11,15 @@ Shared is Bytes
 
 // The term's levels have no links.
 pub fn shared_for(level: Level) -> Shared? {
+  claim match level.origin {
+    :term => result is none
+    :quiz(number) => result is some(:quiz(shared)) and shared == number
+    :homemade(_) => result is some(:homemade(puzzle))
+      and puzzle.title == level.title
+      and puzzle.layout.home.house() == level.home
+      and puzzle.layout.starts_at(level.start)
+  }
+
   match level.origin {
     :term => none
     :quiz(number) => :quiz(number)
@@ -21,6 +30,9 @@ pub fn shared_for(level: Level) -> Shared? {
 // The code starts with its own length, so that one that's cut short is never taken for another.
 pub fn write_code(shared: Shared) -> Text {
   claim read_code(result) == shared
+  claim every part: Text {
+    if part.size < result.size and part.bytes.is_prefix_of(result.bytes) { read_code(part) is none }
+  }
 
   body = codec.base64_with(bytes.encode(shared), codec.base64_url_safe)
   "{body.size}.{body}"

@@ -89,22 +89,22 @@ fn swallowed_pose(places: Places, thing: Thing, outer: Pose, placed: [Pose]) -> 
   scale = outer.scale * shrink
   near = ring(outer.at, reach * outer.scale, first_turns)
   far = ring(outer.at, 1.6 * reach * outer.scale, first_turns)
-  spots = (near + far).filter(spot => is_well_inside(spot, tile) and is_clear(spot, scale, placed))
-  at = spots.min_by(spot => overlap(spot, scale, placed))
-    else nearest_clear_spot(tile, outer.at, scale, placed)
+  at = clear_spots(near + far, tile, scale, placed).min_by(spot => overlap(spot, scale, placed))
+    else clear_spots(grid_on(tile), tile, scale, placed).min_by(spot => spot.distance_to(outer.at))
+    else outer.at
   Pose { thing, at, scale, depth: outer.depth + 1, holder: outer.thing }
 }
 
-// Seven other things are too few to fill a tile, but if they did, the bubble would stay put.
-fn nearest_clear_spot(tile: Tile, wanted: Point, scale: F64, placed: [Pose]) -> Point {
-  claim result == wanted or is_well_inside(result, tile)
+fn clear_spots(spots: [Point], tile: Tile, scale: F64, placed: [Pose]) -> List<Point> {
+  claim every spot in result { is_well_inside(spot, tile) }
 
-  grid = List.filled_by(17 * 17, spot => {
+  spots.filter(spot => is_clear(spot, scale, placed)).filter(spot => is_well_inside(spot, tile))
+}
+
+fn grid_on(tile: Tile) -> List<Point> {
+  List.filled_by(17 * 17, spot => {
     center_of(tile).plus(Point { x: F64(spot % 17 * 5 - 40), y: F64(spot / 17 * 5 - 40) })
   })
-
-  spots = grid.filter(spot => is_well_inside(spot, tile) and is_clear(spot, scale, placed))
-  spots.min_by(spot => spot.distance_to(wanted)) else wanted
 }
 
 // Whether a bubble here would hide no other thing's middle, and have its own hidden by no bubble.

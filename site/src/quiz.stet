@@ -28,6 +28,8 @@ pub fn pop_quiz(number: Int) -> Level {
     is_shortest_win(Routes(result.home), result.start, links) and links.size == result.par
   }
 
+  claim result.origin is :quiz(its_number) and its_number == number
+
   var rng = random.new(number)
   choices = [homes.bungalow, homes.cat_house, homes.flooded_house, homes.manor]
   routes = Routes(choices[rng.below(choices.size)])
