@@ -22,6 +22,7 @@ svg { display: block; width: 100%; touch-action: manipulation; user-select: none
 .pivot { fill: currentColor; stroke: #27493f; stroke-width: 3 }
 text { fill: #27493f; font-size: 13px; font-weight: 800; text-anchor: middle }
 .numeral { fill: currentColor; font-size: 16px; opacity: 0.75 }
+.divider { stroke: #ffffff50; stroke-width: 2; stroke-dasharray: 6 8 }
 .pairs .numeral { font-size: 20px; opacity: 1 }
 
 .arrow:focus-visible .target { stroke: #ffd447; stroke-width: 2 }

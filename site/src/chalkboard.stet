@@ -28,6 +28,9 @@ pub view Chalkboard() {
       aria-label="The food chain"
       key={game.level.title}
     >
+      if @seating.is_in_pairs {
+        <path class="divider" d="M{board_width / 2} 12V{@seating.height - 4}"/>
+      }
       for at, seat in @seating.seats key at {
         <g class="seat" data-thing={seat.thing.name} transform="translate({seat.at.svg()})">
           <title>{seat.thing.title}</title>

@@ -28,7 +28,7 @@ h3 { margin: 0.9rem 0 0; font-size: 0.95rem }
 .cast { --portrait-size: 1.25rem; display: flex; flex-wrap: wrap }
 .mark { position: absolute; inset: 0.15rem 0.5rem auto auto; color: var(--primary-text); font: 800 1.3rem var(--font-hand); rotate: -10deg }
 
-.mine { grid-template-columns: repeat(auto-fill, minmax(9.2rem, 1fr)); outline: none }
+.mine { grid-template-columns: repeat(auto-fill, minmax(11rem, 1fr)); outline: none }
 .mine p { grid-column: 1 / -1; margin: 0; color: var(--muted-foreground) }
 .kept { position: relative; display: grid }
 .kept .cast { padding-right: 1.4rem }

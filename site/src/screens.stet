@@ -105,6 +105,7 @@ fn begin(level: Level) {
 }
 
 fn show(screen: Screen) {
+  if screen != @showing { Window.scroll("html", 0, 0) }
   @showing = screen
   @overlay = none
 }
