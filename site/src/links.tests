@@ -1,4 +1,5 @@
-import ./examples { circle, full_house }
+import ./examples { circle, full_house, layout_in }
+import ./quiz { pop_quiz }
 
 test "a code reads back, and no part of it reads as anything" (shared: Shared) {
   code = write_code(shared)
@@ -23,4 +24,21 @@ test "a code with a title or a quiz number that's out of range isn't read" {
 
 test "the longest link is short enough to send" {
   expect write_code(:homemade(Puzzle { title: "🐕".repeat(40), layout: full_house() })).size < 500
+}
+
+// These were made when links were new. People may have them still.
+test "old links still open the same puzzles" {
+  expect read_code("8.wXPHGZIQ") == Shared.quiz(4242)
+  expect read_code(
+    "110.wTg6gmwtPrZEWm_Dq4NGENYWaGjA3rKkAlsCpIzAYVvACWvA-AHAhzfAYVvA-AHAhzfAYVtowXlkBsF5ZAHBeWQIwXlkA8Au58Au58Au58Au5w"
+  ) == Shared.homemade(Puzzle { title: "Zoë", layout: circle() })
+}
+
+// A quiz's link only holds its number, so a change to the dealing would change what it opens.
+test "a quiz's number still deals the same quiz" {
+  expect pop_quiz(4242).puzzle().layout
+    == layout_in(:manor, "homework c2, dog a3, vacuum e1, sock d4, sandwich a2", [
+      "sandwich > homework",
+      "vacuum > sandwich",
+    ])
 }

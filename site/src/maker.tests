@@ -33,3 +33,10 @@ test "a title that's empty or too long is refused, and changes nothing" {
   tab.press("tab")
   expect refusal(tab) == "" and tab.value("Title") == "é".repeat(40)
 }
+
+test "clicking about at random never breaks the maker" {
+  set_time_limit(180s)
+  tab = open_tab("/")
+  open_maker(tab)
+  tab.run_random_steps(80)
+}

@@ -129,3 +129,13 @@ test "a pop quiz's link opens the same quiz" {
     expect theirs.count(css(part)) == mine.count(css(part))
   }
 }
+
+test "Back leaves a link that's still being checked" {
+  set_time_limit(120s)
+  tab = open_tab("/")
+  tab.visit(link_to("Slow", full_house()))
+  expect tab.is_visible(checking_words)
+  tab.back()
+  wait(1m)
+  expect heading(tab) == first_day
+}
