@@ -2,12 +2,15 @@ import json
 import test_tabs { BrowserTab, css, open_tab, wait }
 
 import ./examples { circle, usual_excuse }
-import ./helpers { heading, link_to, open_draft, run_check }
+import ./helpers {
+  choose_level, copy_link, drawn_tiles, heading, link_to, open_draft, open_maker, run_check,
+}
 import ./layout { Layout, Puzzle }
 
 with test_tabs
 
 const at_par = [4, 1, 2, 2, 2]
+const usual_tiles = "homework b2, dog d1, vacuum a3, sock d3"
 
 // Each puzzle's title, grade and result, as the report card shows them.
 fn my_puzzles(tab: BrowserTab) -> List<Text> {
@@ -159,4 +162,30 @@ test "a puzzle that couldn't be saved isn't said to be kept" {
   tab.click("Keep")
   wait(1s)
   expect tab.is_visible("It's kept under My puzzles.")
+}
+
+// The build from before there were switches wrote these, so don't work them out afresh.
+const old_puzzle = `{"title":"The usual excuse","layout":{"home":"cottage","spots":[{"placed":7},{"placed":3},{"placed":12},{"placed":15},"absent","absent","absent","absent"],"arrows":[{"eater":"dog","meal":"homework"},{"eater":"vacuum","meal":"sock"}]}}`
+const old_key = "g0YQ1hZoaMDesqICWwKkjMBhW8AJa8D4AcCHN2jBeWQHwXlkA8F5ZAzBeWQPwC7nwC7nwC7nwC7n"
+const old_link = "/#110.wTg6gmwtPrZQVGhlIHVzdWFsIGV4Y3VzZYNGENYWaGjA3rKiAlsCpIzAYVvACWvA-AHAhzdowXlkB8F5ZAPBeWQMwXlkD8Au58Au58Au58Au5w"
+
+test "an old link, draft and kept puzzle are still one puzzle, with its result" {
+  set_time_limit(120s)
+  tab = open_slow_tab("/")
+  tab.store(:local, "draft", old_puzzle)
+  tab.store_file("puzzles/{old_key}", concat([`{"puzzle":`, old_puzzle, `,"par":3,"best":3}`]))
+  tab.visit(old_link)
+  tab.reload()
+  wait(1s)
+  expect heading(tab) == "Homemade The usual excuse" and drawn_tiles(tab) == usual_tiles
+  expect copy_link(tab) == old_link
+  expect my_puzzles(tab) == ["The usual excuse | Best 3, par 3 | A+"]
+
+  // With another level in play, the maker can only have this puzzle from the draft.
+  choose_level(tab, "Doggy bag")
+  open_maker(tab)
+  expect drawn_tiles(tab) == usual_tiles and run_check(tab) == "Par is 3."
+  tab.type("Title", "Old faithful")
+  tab.click("Keep")
+  expect my_puzzles(tab) == ["Old faithful | Best 3, par 3 | A+"]
 }
