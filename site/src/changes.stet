@@ -83,6 +83,8 @@ pub fn reason_for(fault: Fault) -> Text {
     :in_puddle(thing) => "{the(thing)} won't step in a puddle"
     :on_mat => "the homework can't start on the mat"
     :tile_taken => "that tile is taken"
+    :not_a_meal(arrow) => "{the(arrow.eater)} doesn't eat {the(arrow.meal)}"
+    :inside_itself => "nothing can end up inside itself"
     :usual_arrow_changed => "arrows 1 and 2 are fixed"
     :too_many_arrows => "there's only room for {max_arrows} arrows"
     :eats_itself => "nothing can eat itself"

@@ -27,3 +27,23 @@ pub fn full_house(homework: Str = "e3") -> Layout {
     "grandpa > sock", "dog > sock",
   ])
 }
+
+// Puts the meals of the arrows with these numbers inside their eaters, whatever the rules say.
+pub fn with_eaten(layout: Layout, numbers: [Int]) -> Layout {
+  var next = copy layout
+  for number in numbers {
+    arrow = layout.arrows[number - 1]
+    next.spots[Int(arrow.meal)] = :inside(arrow.eater)
+  }
+
+  next
+}
+
+// Once arrows 1 and 2 and the first five of these are eaten, all eight things are in one pile.
+pub fn food_chain() -> Layout {
+  places = "homework a2, dog b1, vacuum c1, sock d1, cat e1, sandwich b2, duck c2, grandpa d2"
+  layout_in(:manor, places, [
+    "duck > vacuum", "sock > cat", "grandpa > duck", "sandwich > dog", "cat > sandwich",
+    "dog > grandpa", "sandwich > homework",
+  ])
+}

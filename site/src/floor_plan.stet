@@ -129,6 +129,7 @@ view Tray(held: Thing?, on.pick: Thing) {
             :absent => "add"
             :waiting => "waiting"
             :placed(tile) => "{name_of_tile(tile)}"
+            :inside(eater) => "inside {the(eater)}"
           }
         </small>
       </button>

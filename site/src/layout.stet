@@ -10,6 +10,7 @@ import ./position { Position }
 import ./things { Thing }
 
 pub const max_arrows = 9
+const max_depth_inside = Thing.all.size - 1
 pub const regulars: List<Thing> = [:homework, :dog, :vacuum, :sock]
 
 pub const usual_arrows: List<Arrow> = [
@@ -17,8 +18,9 @@ pub const usual_arrows: List<Arrow> = [
   Arrow { eater: :vacuum, meal: :sock },
 ]
 
-// A thing that's waiting is in the puzzle, but lost its tile in a change of house.
-pub type Spot = absent | waiting | placed(Tile)
+// A thing that's waiting is in the puzzle, but has no tile yet. One that's inside another is
+// already eaten. That's all there is to an arrow's switch, so no meal can have two of them on.
+pub type Spot = absent | waiting | placed(Tile) | inside(Thing)
 
 // Two puzzles are the same if their layouts are equal. The spots are in pecking order.
 pub data Layout { home: Home, spots: [Spot; 8], arrows: List<Arrow> }
@@ -36,6 +38,8 @@ pub type Fault =
   | in_puddle(Thing)
   | on_mat
   | tile_taken
+  | not_a_meal(Arrow)
+  | inside_itself
   | usual_arrow_changed
   | too_many_arrows
   | eats_itself
@@ -51,6 +55,22 @@ pub fn Layout.waiting(self) -> List<Thing> { Thing.all.filter(thing => @spot(thi
 
 pub fn Layout.thing_on(self, tile: Tile) -> Thing? {
   Thing.all.first_where(thing => @spot(thing) == :placed(tile))
+}
+
+// Whether the arrow's switch is on.
+pub fn Layout.is_already_eaten(self, arrow: Arrow) -> Bool {
+  @spot(arrow.meal) == :inside(arrow.eater)
+}
+
+// The outermost thing that a thing is in, or else itself, and the number of stomachs between them.
+data Nesting { outermost: Thing, depth: Size }
+
+// This is none if the chain of eaters is longer than the limit, as it is if it goes in a circle.
+fn Layout.nesting(self, thing: Thing, limit: Size = max_depth_inside) -> Nesting? {
+  :inside(eater) = @spot(thing) else return Nesting { outermost: thing, depth: 0 }
+  if limit == 0 { return none }
+  outer = try @nesting(eater, limit: limit - 1)
+  Nesting { ..outer, depth: outer.depth + 1 }
 }
 
 // The first rule that's broken, if any is.
@@ -70,6 +90,12 @@ fn Layout.fault_in_spot(self, thing: Thing) -> Fault? {
   claim (result is none) == @has_fair_spot(thing)
 
   if @spot(thing) == :absent and regulars.has(thing) { return :missing(thing) }
+  if @spot(thing) is :inside(eater) {
+    arrow = Arrow { eater, meal: thing }
+    if not @arrows.has(arrow) { return :not_a_meal(arrow) }
+    if @nesting(thing) is none { return :inside_itself }
+  }
+
   :placed(tile) = @spot(thing) else return none
   if Thing.all.any(other => other != thing and @spot(other) == :placed(tile)) { return :tile_taken }
   misfit(@home.house(), thing, tile)
@@ -112,39 +138,52 @@ pub fn Layout.start(self) -> Position? {
   claim if result is some(start) { @starts_at(start) }
 
   if @fault() is not none or not @waiting().is_empty() { return none }
-  var chart = Chart(), places = Places()
+  var chart = Chart()
   for link, arrow in @arrows {
     invariant chart.arrows == @arrows[..link]
 
     _ = chart.add(arrow)
   }
 
-  for at, thing in Thing.all {
-    invariant every other: Thing {
-      if Int(other) < at and @spot(other) is :placed(tile) {
-        places.get(other) == Place.floor(tile)
-      } else {
-        places.get(other) is none
-      }
-    }
+  Position(chart, @places())
+}
 
-    if @spot(thing) is :placed(tile) { places.put_on_floor(thing, tile) }
+// Where everything starts, leaving out whatever is waiting and all that's inside it. Each meal is
+// put on its eater's tile and swallowed there as it would be in play, so the deepest goes first.
+pub fn Layout.places(self) -> Places {
+  var places = Places()
+  for thing in Thing.all {
+    if @tile_under(thing) is some(tile) { places.put_on_floor(thing, tile) }
   }
 
-  Position(chart, places)
+  for depth in reverse 1..=max_depth_inside {
+    for meal in Thing.all {
+      :inside(eater) = @spot(meal) else continue
+      if @nesting(meal)?.depth == depth and @tile_under(meal) is not none {
+        places.swallow(eater, meal)
+      }
+    }
+  }
+
+  places
+}
+
+fn Layout.tile_under(self, thing: Thing) -> Tile? {
+  if @spot((try @nesting(thing)).outermost) is :placed(tile) { tile } else { none }
 }
 
 // The layout of a game's start, in one of the six houses.
 pub fn layout_of(house: House, start: Position) -> Layout {
   claim result.home.house() == house and result.arrows == start.chart.arrows
-  claim every thing: Thing {
-    result.spot(thing)
-      == if start.places.floor_tile(thing) is some(tile) { Spot.placed(tile) } else { Spot.absent }
-  }
+  claim result.starts_at(start) and result.is_all_placed()
 
   var spots = [Spot.absent; 8]
   for thing in Thing.all {
-    if start.places.floor_tile(thing) is some(tile) { spots[Int(thing)] = :placed(tile) }
+    spots[Int(thing)] = match start.places.get(thing) {
+      none => :absent
+      some(:floor(tile)) => :placed(tile)
+      some(:inside(eater)) => :inside(eater)
+    }
   }
 
   home = Home.all.first_where(it => it.house() == house) else panic("there's no such house")
@@ -162,7 +201,15 @@ spec fn Layout.has_fair_spot(self, thing: Thing) -> Bool {
     :waiting => true
     :placed(tile) => may_start_on(@home.house(), thing, tile)
       and every other: Thing { other == thing or @spot(other) != @spot(thing) }
+    :inside(eater) => @arrows.has(Arrow { eater, meal: thing }) and @is_at_most_deep(thing, 7)
   }
+}
+
+// There are eight things, so a chain of more than seven eaters has one that's inside itself.
+spec fn Layout.is_at_most_deep(self, thing: Thing, stomachs: Int) -> Bool {
+  decreases stomachs
+
+  if @spot(thing) is :inside(eater) { stomachs > 0 and @is_at_most_deep(eater, stomachs - 1) }
 }
 
 pub spec fn may_start_on(house: House, thing: Thing, tile: Tile) -> Bool {
@@ -191,13 +238,14 @@ pub spec fn Layout.is_all_placed(self) -> Bool {
   every thing: Thing { @spot(thing) != :waiting }
 }
 
-// The position has these numbered arrows, and these things on these tiles, and nothing else.
+// The position has these numbered arrows, and these things on these tiles or in these eaters, and
+// nothing else.
 pub spec fn Layout.starts_at(self, start: Position) -> Bool {
   start.chart.arrows == @arrows and every thing: Thing {
-    if @spot(thing) is :placed(tile) {
-      start.places.get(thing) == Place.floor(tile)
-    } else {
-      start.places.get(thing) is none
+    match @spot(thing) {
+      :placed(tile) => start.places.get(thing) == Place.floor(tile)
+      :inside(eater) => start.places.get(thing) == Place.inside(eater)
+      :absent | :waiting => start.places.get(thing) is none
     }
   }
 }

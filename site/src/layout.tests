@@ -1,6 +1,8 @@
-import ./examples { circle, full_house, layout_in, usual_excuse }
+import ./blueprint { tile_named }
+import ./examples { circle, food_chain, full_house, layout_in, usual_excuse, with_eaten }
 import ./levels { term }
 import ./quiz { pop_quiz }
+import ./routes { Routes }
 
 test "a copy of any level or quiz obeys the rules, and starts as it does" {
   level = (term + [pop_quiz(1), pop_quiz(2)])[each(0..term.size + 2)]
@@ -48,4 +50,46 @@ test "an arrow can't break the chart's rules" {
 test "a title has 1 to 40 characters, however many bytes they take" {
   expect Title.of("") is none and Title.of("a".repeat(41)) is none
   expect Title.of("a") is not none and Title.of("🐕".repeat(40)) is not none
+}
+
+test "meals can start seven deep, but not in a circle, or without an arrow" {
+  pile = with_eaten(food_chain(), [1, 2, 3, 4, 5, 6, 7])
+  start = pile.start() else panic("it has no start")
+  expect Thing.all.all(thing => start.places.tile_under(thing) == tile_named("d2"))
+  expect start.places.things() == Thing.all and layout_of(pile.home.house(), start) == pile
+
+  expect with_eaten(pile, [8]).fault() == :inside_itself
+  expect with_eaten(circle(), [2, 3, 4]).fault() == :inside_itself
+  expect Layout { ..with_eaten(circle(), [3]), arrows: usual_arrows }.fault()
+    == :not_a_meal(Arrow { eater: :dog, meal: :vacuum })
+}
+
+test "a meal that starts inside its eater is just where one that's swallowed in play is" {
+  routes = Routes(Home.cottage.house())
+  played = (circle().start() else panic("it has no start")).after(routes, 2).after(routes, 2)
+  expect Thing.all.any(thing => played.places.holder(thing) is not none)
+  start = layout_of(routes.home, played).start() else panic("it has no start")
+  var one = copy played, other = copy start
+  for link in [each(0..4), each(0..4), each(0..4)] {
+    one = one.after(routes, link)
+    other = other.after(routes, link)
+    expect layout_of(routes.home, one) == layout_of(routes.home, other)
+  }
+}
+
+test "what's inside a thing that's waiting has no place yet" {
+  var layout = with_eaten(circle(), [2, 3])
+  layout.spots[Int(Thing.dog)] = :waiting
+  expect layout.fault() is none and layout.waiting() == [:dog] and layout.start() is none
+  expect layout.places().things() == [:homework] and layout.cast().size == 4
+}
+
+test "a forged layout has a fault or a start that reads back" (spots: [Spot; 8]) {
+  var layout = food_chain()
+  for at, spot in spots {
+    if spot is :inside(_) { layout.spots[at] = spot }
+  }
+
+  expect layout.fault() is not none
+    or layout.start().map(start => layout_of(layout.home.house(), start)) == layout
 }

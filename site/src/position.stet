@@ -18,9 +18,8 @@ spec fn only_holds_meals(chart: Chart, places: Places) -> Bool {
   }
 }
 
-// A game begins with everything on the floor.
 pub fn Position.new(chart: Chart, places: Places) -> Position {
-  require Thing.all.all(thing => places.holder(thing) is none)
+  require Thing.all.all(eater => places.contents(eater).all(meal => chart.lets_eat(eater, meal)))
 
   Position { chart, places }
 }
