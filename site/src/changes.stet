@@ -13,14 +13,22 @@ pub type Change =
   | add_arrow(Arrow)
   | turn_arrow(link: Size)
   | remove_arrow(link: Size)
+  | set_eaten(link: Size, is_on: Bool)
 
 pub fn changed(layout: Layout, change: Change) -> Layout {
-  // A change is made unless its outcome would break a rule.
-  claim succeeds == proposed(layout, change).obeys_rules()
+  // A change is made unless its outcome would break a rule, or it gives a meal a second eater.
+  claim succeeds == (proposed(layout, change).obeys_rules() and not eats_twice(layout, change))
   claim if succeeds { result == proposed(layout, change) }
 
   // Whatever is in a draft, any house can be chosen.
   claim if layout.obeys_rules() and change is :choose_home(_) { succeeds }
+
+  if change is :set_eaten(link, true) {
+    Arrow { eater, meal } = layout.arrows[link]
+    if layout.spot(meal) is :inside(holder) and holder != eater {
+      fail Fault.eaten_by_another(Arrow { eater: holder, meal })
+    }
+  }
 
   next = proposed(layout, change)
   if next.fault() is some(fault) { fail fault }
@@ -34,12 +42,15 @@ fn proposed(layout: Layout, change: Change) -> Layout {
       :place(moved, tile) if moved == thing => Spot.placed(tile)
       :remove(gone) if gone == thing => Spot.absent
       :choose_home(home) if is_turned_out(layout, home, thing) => Spot.waiting
+      :set_eaten(link, true) if layout.arrows[link].meal == thing =>
+        Spot.inside(layout.arrows[link].eater)
+      _ if is_let_out(layout, change, thing) => Spot.waiting
       else => layout.spot(thing)
     }
   }
 
   claim match change {
-    :choose_home(_) | :place(_, _) => result.arrows == layout.arrows
+    :choose_home(_) | :place(_, _) | :set_eaten(_, _) => result.arrows == layout.arrows
     :remove(gone) =>
       result.arrows == layout.arrows.filter(it => it.eater != gone and it.meal != gone)
     :add_arrow(arrow) => result.arrows == layout.arrows + [arrow]
@@ -60,15 +71,45 @@ fn proposed(layout: Layout, change: Change) -> Layout {
     }
     :place(thing, tile) => next.spots[Int(thing)] = :placed(tile)
     :remove(thing) => {
+      for meal in Thing.all { switch_off(edit next, Arrow { eater: thing, meal }) }
       next.spots[Int(thing)] = :absent
       next.arrows.retain(arrow => arrow.eater != thing and arrow.meal != thing)
     }
     :add_arrow(arrow) => next.arrows.push(arrow)
-    :turn_arrow(link) => next.arrows[link] = layout.arrows[link].reversed()
-    :remove_arrow(link) => _ = next.arrows.remove(link)
+    :turn_arrow(link) => {
+      switch_off(edit next, layout.arrows[link])
+      next.arrows[link] = layout.arrows[link].reversed()
+    }
+    :remove_arrow(link) => {
+      switch_off(edit next, layout.arrows[link])
+      _ = next.arrows.remove(link)
+    }
+    :set_eaten(link, true) =>
+      next.spots[Int(layout.arrows[link].meal)] = :inside(layout.arrows[link].eater)
+    :set_eaten(link, false) => switch_off(edit next, layout.arrows[link])
   }
 
   next
+}
+
+fn switch_off(edit layout: Layout, arrow: Arrow) {
+  if layout.is_already_eaten(arrow) { layout.spots[Int(arrow.meal)] = :waiting }
+}
+
+spec fn eats_twice(layout: Layout, change: Change) -> Bool {
+  change is :set_eaten(link, true)
+    and layout.spot(layout.arrows[link].meal) is :inside(holder)
+    and holder != layout.arrows[link].eater
+}
+
+// The thing is already eaten, and the change takes away its eater, its arrow or its switch.
+spec fn is_let_out(layout: Layout, change: Change, thing: Thing) -> Bool {
+  layout.spot(thing) is :inside(eater) and match change {
+    :remove(gone) => gone == eater
+    :turn_arrow(link) | :remove_arrow(link) | :set_eaten(link, false) => layout.arrows[link]
+      == Arrow { eater, meal: thing }
+    else => false
+  }
 }
 
 spec fn is_turned_out(layout: Layout, home: Home, thing: Thing) -> Bool {
@@ -85,6 +126,7 @@ pub fn reason_for(fault: Fault) -> Text {
     :tile_taken => "that tile is taken"
     :not_a_meal(arrow) => "{the(arrow.eater)} doesn't eat {the(arrow.meal)}"
     :inside_itself => "nothing can end up inside itself"
+    :eaten_by_another(arrow) => "{the(arrow.meal)} is already inside {the(arrow.eater)}"
     :usual_arrow_changed => "arrows 1 and 2 are fixed"
     :too_many_arrows => "there's only room for {max_arrows} arrows"
     :eats_itself => "nothing can eat itself"

@@ -1,7 +1,7 @@
 import random { Rng }
 
 import ./blueprint { tile_named }
-import ./examples { circle, full_house, usual_excuse }
+import ./examples { circle, food_chain, full_house, usual_excuse, with_eaten }
 import ./house { tile_count }
 import ./layout { layout_of }
 
@@ -37,14 +37,53 @@ test "an arrow is turned or removed where it is, unless that breaks a rule" {
   ) fails Fault.too_many_arrows
 }
 
+test "a meal that's switched on gives up its tile, and waits once it's switched off" {
+  eaten = changed(usual_excuse(), :set_eaten(0, true))
+  expect eaten == with_eaten(usual_excuse(), [1]) and eaten.thing_on(tile_named("b2")) is none
+  expect changed(usual_excuse(homework: "e3"), :set_eaten(0, true)) == eaten
+  expect changed(eaten, :set_eaten(0, true)) == eaten
+  expect changed(eaten, :set_eaten(1, false)) == eaten
+  expect changed(eaten, :set_eaten(0, false)).waiting() == [:homework]
+  expect changed(eaten, :place(:homework, tile_named("b2"))) == usual_excuse()
+  expect changed(eaten, :place(:homework, tile_named("d1"))) fails Fault.tile_taken
+}
+
+test "a meal that's let out waits with whatever it holds" {
+  // The sock is in the vacuum, in the duck, in Grandpa.
+  pile = with_eaten(food_chain(), [2, 3, 5])
+  ways: List<Change> = [:set_eaten(2, false), :turn_arrow(2), :remove_arrow(2), :remove(:duck)]
+  for change in ways {
+    next = changed(pile, change)
+    expect next.waiting() == [:vacuum] and next.spot(:sock) == :inside(:vacuum)
+  }
+}
+
+test "a meal isn't let out by an arrow that didn't eat it, or by a change of house" {
+  eaten = with_eaten(food_chain(), [1])
+  ways: List<Change> = [
+    :set_eaten(8, false), :remove_arrow(8), :remove(:sandwich), :choose_home(:cottage),
+  ]
+  for change in ways {
+    expect changed(eaten, change).spot(:homework) == :inside(:dog)
+  }
+}
+
+test "a switch is refused if it gives a meal a second eater, or closes a circle" {
+  expect changed(with_eaten(food_chain(), [1]), :set_eaten(8, true)) fails Fault.eaten_by_another(
+    Arrow { eater: :dog, meal: :homework }
+  )
+  expect changed(with_eaten(circle(), [2, 3]), :set_eaten(3, true)) fails Fault.inside_itself
+}
+
 fn random_change(edit rng: Rng, layout: Layout) -> Change {
   (one, other) = (Thing.all[rng.below(8)], Thing.all[rng.below(8)])
-  match rng.below(12) {
+  match rng.below(16) {
     0 => :choose_home(Home.all[rng.below(6)])
     1 => :remove(one)
     2 => :turn_arrow(rng.below(layout.arrows.size))
     3 => :remove_arrow(rng.below(layout.arrows.size))
     4..=7 => :add_arrow(Arrow { eater: one, meal: other })
+    8..=11 => :set_eaten(rng.below(layout.arrows.size), rng.below(4) > 0)
     else => :place(one, rng.below(tile_count))
   }
 }

@@ -45,7 +45,7 @@ pub fn open() {
 // Returns false if the change is refused.
 pub fn make(change: Change) -> ignorable Bool {
   layout = changed(@puzzle.layout, change) catch fault {
-    is_arrow = change is :add_arrow(_) | :turn_arrow(_) | :remove_arrow(_)
+    is_arrow = change is :add_arrow(_) | :turn_arrow(_) | :remove_arrow(_) | :set_eaten(_, _)
     @refusal = (if is_arrow { Part.arrows } else { Part.things }, reason_for(fault))
     return false
   }

@@ -40,6 +40,7 @@ pub type Fault =
   | tile_taken
   | not_a_meal(Arrow)
   | inside_itself
+  | eaten_by_another(Arrow)
   | usual_arrow_changed
   | too_many_arrows
   | eats_itself
