@@ -1,5 +1,5 @@
 // One try at a level: where things stand, and how they got that way.
-import ./events { Event, events_between }
+import ./events { Event, events_between, opening_events }
 import ./levels { Level }
 import ./plays { played, wins }
 import ./position { Position }
@@ -12,7 +12,7 @@ pub type Attempt {
   pub readonly routes: Frozen<Routes>,
   pub readonly position: Position,
   pub readonly reversals: Size = 0,
-  pub readonly events: List<Event> = [],
+  pub readonly events: List<Event>,
   links: ProofOnly<List<Size>> = proof_only([]),
 }
   claim @routes.home == @level.home
@@ -21,9 +21,10 @@ pub type Attempt {
   claim played(@routes, @level.start, @links) is some(end) and identical(end, @position)
 
 pub fn Attempt.new(level: Level) -> Attempt {
-  claim identical(result.level.value, level) and result.reversals == 0 and result.events.is_empty()
+  claim identical(result.level.value, level) and result.reversals == 0
+  claim result.events == opening_events(level.start)
 
-  Attempt { level: Frozen.of(level), routes: Frozen.of(Routes(level.home)), position: level.start }
+  Attempt { level: Frozen.of(level), routes: Frozen.of(Routes(level.home)), position: level.start, events: opening_events(level.start) }
 }
 
 pub fn Attempt.is_won(self) -> Bool {
@@ -60,7 +61,8 @@ pub fn Attempt.after(self, link: Size) -> Attempt? {
 }
 
 pub fn Attempt.restarted(self) -> Attempt {
-  claim identical(result.level, @level) and result.reversals == 0 and result.events.is_empty()
+  claim identical(result.level, @level) and result.reversals == 0
+  claim result.events == opening_events(@level.start)
 
-  Attempt { level: @level, routes: @routes, position: @level.start }
+  Attempt { level: @level, routes: @routes, position: @level.start, events: opening_events(@level.start) }
 }

@@ -40,6 +40,22 @@ pub fn stages_of_move(routes: Routes, position: Position, link: Size) -> List<Pl
   [freed, step_all(routes, next.chart, freed), next.places]
 }
 
+// The meals that a game starts with, as if they had just happened: the deepest first, and then by
+// arrow number.
+pub fn opening_events(start: Position) -> List<Event> {
+  claim every event: Event {
+    result.has(event) == (event.kind == :gulp and start.places.holder(event.meal) == event.eater)
+  }
+
+  claim every later in 1..result.size {
+    start.places.depth(result[later - 1].meal) >= start.places.depth(result[later].meal)
+  }
+
+  eaten = start.chart.arrows.filter(arrow => start.places.holder(arrow.meal) == arrow.eater)
+  gulps = eaten.map(arrow => Event { kind: :gulp, eater: arrow.eater, meal: arrow.meal })
+  gulps.sorted_by(gulp => -start.places.depth(gulp.meal))
+}
+
 // These come in the order that they happened.
 pub fn events_between(before: Places, after: Places) -> List<Event> {
   claim every event: Event {

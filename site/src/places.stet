@@ -65,6 +65,13 @@ pub fn Places.tile_under(self, thing: Thing) -> Tile? {
   }
 }
 
+// The number of stomachs between a thing and the floor.
+pub fn Places.depth(self, thing: Thing) -> Size {
+  decreases time_since_meal(@eaters, thing)
+
+  if @holder(thing) is some(holder) { 1 + @depth(holder) } else { 0 }
+}
+
 pub proof fn swallowed_things_ride_along(places: Places, thing: Thing) {
   claim if places.holder(thing) is some(holder) {
     places.tile_under(thing) == places.tile_under(holder)
