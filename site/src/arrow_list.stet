@@ -1,4 +1,4 @@
-// The maker's chalkboard, on which arrows are added, turned and removed.
+// The maker's chalkboard, on which arrows are added, switched, turned and removed.
 import icons { Icon }
 
 import ./chalkboard { Board }
@@ -27,6 +27,16 @@ view Row(link: Size, arrow: Arrow) {
     <Portrait thing={arrow.eater}/>
     <span class="words">"{arrow.eater.title} eats {arrow.meal.title}"</span>
     <Portrait thing={arrow.meal}/>
+    <label>
+      <input
+        type="checkbox"
+        role="switch"
+        aria-label="Already eaten, arrow {link + 1}"
+        checked={draft.puzzle.layout.is_already_eaten(arrow)}
+        on.change={draft.make(:set_eaten(link, checked))}
+      />
+      "Already eaten"
+    </label>
     <button
       class="ghost icon turn"
       aria-label="Turn arrow {link + 1}"

@@ -24,7 +24,12 @@ pub fn Attempt.new(level: Level) -> Attempt {
   claim identical(result.level.value, level) and result.reversals == 0
   claim result.events == opening_events(level.start)
 
-  Attempt { level: Frozen.of(level), routes: Frozen.of(Routes(level.home)), position: level.start, events: opening_events(level.start) }
+  Attempt {
+    level: Frozen.of(level),
+    routes: Frozen.of(Routes(level.home)),
+    position: level.start,
+    events: opening_events(level.start),
+  }
 }
 
 pub fn Attempt.is_won(self) -> Bool {
@@ -64,5 +69,10 @@ pub fn Attempt.restarted(self) -> Attempt {
   claim identical(result.level, @level) and result.reversals == 0
   claim result.events == opening_events(@level.start)
 
-  Attempt { level: @level, routes: @routes, position: @level.start, events: opening_events(@level.start) }
+  Attempt {
+    level: @level,
+    routes: @routes,
+    position: @level.start,
+    events: opening_events(@level.start),
+  }
 }

@@ -3,6 +3,7 @@
 
 .tray button {
   display: grid;
+  align-content: start;
   justify-content: center;
   justify-items: center;
   gap: 0;
@@ -19,7 +20,7 @@
 .tray .absent :global(svg) { opacity: 0.45 }
 .tray .waiting { border-color: var(--primary-text); color: var(--primary-text) }
 .tray [aria-pressed="true"] { border-color: var(--button-edge); background: light-dark(#ffefb3, #ffd44726) }
-.tray small { color: inherit; font-size: inherit }
+.tray small { padding-inline: 0.15rem; color: inherit; font-size: inherit; text-align: center; white-space: normal }
 
 .prompt { display: flex; align-items: center; justify-content: center; gap: 0.6rem; min-height: 2.6rem }
 .prompt p { margin: 0; color: var(--foreground); line-height: 1.2 }

@@ -7,7 +7,7 @@ import ./geometry { center_of }
 import ./house { Tile, column_of, row_of, tile_at }
 import ./layout { Layout, misfit }
 import ./narration { sentence, the }
-import ./poses { Pose }
+import ./poses { poses_for }
 import ./scenery { Scenery, view_box }
 import ./sprites { Portrait }
 import ./stage { Actor }
@@ -21,6 +21,7 @@ pub view FloorPlan() {
 
   live layout = draft.puzzle.layout
   live house = @layout.home.house()
+  live poses = poses_for(@layout.places()).sorted_by(pose => pose.depth)
   live tab_stop = if @house.squares[@last_focused].ground == :outdoors { 0 } else { @last_focused }
   live refusal = draft.refusal_about(:things)
   live prompt = if @held is some(thing) {
@@ -62,12 +63,11 @@ pub view FloorPlan() {
     </div>
     <svg class="floor-plan" viewBox={view_box(@house)} role="group" aria-label="The house">
       <Scenery home={@house}/>
+      for pose in @poses { <Actor pose={pose} mood={:calm}/> }
+      // The tiles lie on top, so that a bubble never takes a click.
       for tile, square in @house.squares key tile {
         if square.ground == :outdoors { continue }
         occupant = @layout.thing_on(tile)
-        if occupant is some(thing) {
-          <Actor pose={Pose { thing, at: center_of(tile), scale: 1.0 }} mood={:calm}/>
-        }
         <rect
           id="tile-{tile}"
           class="tile"

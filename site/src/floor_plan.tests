@@ -1,6 +1,9 @@
 import test_tabs { css, open_blank_tab, open_tab }
 
-import ./helpers { drawn_on, drawn_tiles, open_maker, pick_up, place, refusal }
+import ./helpers {
+  drawn_on, drawn_tiles, in_tray, is_drawn_swallowed, open_maker, pick_up, place, refusal,
+  switch_of, switched_on,
+}
 
 with test_tabs
 
@@ -68,4 +71,21 @@ test "things can be moved by touch, and the maker fits a phone" {
   tab.visit("/")
   for target in ["Levels", "Make a puzzle", "Manor", "b2, the homework", "f4"] { tab.tap(target) }
   expect drawn_on(tab, "homework") == "f4" and not tab.overflows_horizontally(css("html"))
+}
+
+test "a meal goes where its eater does, even to wait, and a tile picks the eater" {
+  set_time_limit(120s)
+  tab = open_tab("/")
+  open_maker(tab)
+  tab.click(switch_of(2))
+  tab.click("a3, the vacuum")
+  tab.click("c2")
+  expect drawn_tiles(tab) == "homework b2, dog d1, vacuum c2, sock c2"
+  tab.click("Flooded house")
+  expect drawn_tiles(tab) == "homework b2, dog d1" and in_tray(tab, "sock") == "inside the vacuum"
+  expect tab.is_visible("The vacuum is waiting to be placed.") and tab.is_disabled("Check")
+  place(tab, "vacuum", "c4")
+  expect drawn_on(tab, "sock") == "c4" and is_drawn_swallowed(tab, "sock")
+  place(tab, "sock", "c4")
+  expect refusal(tab) == "That tile is taken." and switched_on(tab) == [2]
 }

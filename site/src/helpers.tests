@@ -83,6 +83,21 @@ pub fn add_arrow(tab: BrowserTab, eater: Str, meal: Str) {
 
 pub fn listed_arrows(tab: BrowserTab) -> List<Text> { tab.texts(css(".arrows .words")) }
 
+pub fn switch_of(number: Int) -> Text { "Already eaten, arrow {number}" }
+
+// The numbers of the arrows whose switches are on.
+pub fn switched_on(tab: BrowserTab) -> List<Int> {
+  numbers = List.filled_by(listed_arrows(tab).size, link => link + 1)
+  numbers.filter(number => tab.is_checked(switch_of(number)))
+}
+
+// Where the tray says that a thing is.
+pub fn in_tray(tab: BrowserTab, thing: Str) -> Text {
+  tab.texts(css(".tray [data-thing={thing}] small")).join("")
+}
+
+pub fn story(tab: BrowserTab) -> Text { tab.texts(css(".desk .story")).join("") }
+
 // Makes the puzzle by the maker's own controls, starting from a copy of the first level.
 pub fn make_puzzle(tab: BrowserTab, layout: Layout) {
   open_maker(tab)
