@@ -3,7 +3,8 @@ import test_tabs { BrowserTab, css, open_blank_tab, open_tab, wait }
 import ./examples { circle, full_house }
 import ./helpers {
   add_arrow, choose_level, drawn_tiles, finding, follow_hints, heading, make_puzzle, open_draft,
-  open_maker, pick_up, place, play_draft, reverse_arrows, run_check, tally,
+  open_maker, pick_up, place, play_draft, reverse_arrows, run_check, tally, drawn_on, in_tray,
+  is_drawn_swallowed, story, switch_of,
 }
 
 with test_tabs
@@ -41,12 +42,13 @@ test "the verdict outlasts a new title and a refusal, and no other edit" {
   tab.click("Undo")
   place(tab, "sock", "a1")
   expect finding(tab) == "Par is 5."
-  match each(0..6) {
+  match each(0..7) {
     0 => tab.click("Bungalow")
     1 => add_arrow(tab, "Sock", "Homework")
     2 => tab.click("Turn arrow 3")
     3 => tab.click("Remove arrow 4")
     4 => tab.click("Copy puzzle in play")
+    5 => tab.click(switch_of(1))
     else => open_draft(tab, "From another tab", full_house())
   }
 
@@ -131,4 +133,70 @@ test "a puzzle that's too big to check isn't called unwinnable, and can't be use
   tab = open_tab("/")
   open_draft(tab, "Too big", full_house(homework: "f4"))
   expect run_check(tab) == "This puzzle is too big to check." and not can_be_used(tab)
+}
+
+test "homework that starts inside the dog on the mat isn't handed in until it's out" {
+  set_time_limit(120s)
+  tab = open_tab("/")
+  open_maker(tab)
+  tab.click(switch_of(1))
+  expect run_check(tab) == "Par is 1."
+  tab.click("Play")
+  wait(2s)
+  expect tally(tab) == "0 reversals" and not tab.is_visible("Handed in!")
+  expect tab.is_visible("Homework is inside the dog")
+  expect story(tab) == "I can explain. The dog ate my homework."
+  reverse_arrows(tab, [1])
+  wait(1s)
+  expect tab.is_visible("Handed in!") and tab.has_text(css("dialog .story"), "only slightly damp")
+  tab.click(css("dialog button", text: "Back to the maker"))
+  place(tab, "dog", "b2")
+  expect drawn_on(tab, "homework") == "b2" and is_drawn_swallowed(tab, "homework")
+  expect run_check(tab) == "This puzzle can't be won."
+}
+
+test "a meal inside a meal pops out by itself, and starting over puts it back" {
+  set_time_limit(120s)
+  tab = open_tab("/")
+  open_maker(tab)
+  add_arrow(tab, "Dog", "Vacuum")
+  for number in [3, 2] { tab.click(switch_of(number)) }
+  expect in_tray(tab, "sock") == "inside the vacuum" and in_tray(tab, "vacuum") == "inside the dog"
+  expect run_check(tab) == "Par is 3."
+  tab.click("Play")
+  expect story(tab) == "I can explain. The vacuum ate the sock. Then the dog ate the vacuum."
+  reverse_arrows(tab, [1, 2])
+  expect drawn_on(tab, "homework") == "c1" and drawn_on(tab, "sock") == "d1"
+  expect not is_drawn_swallowed(tab, "sock") and tab.is_visible("Vacuum is inside the dog")
+  tab.click("Start over")
+  expect tab.is_visible("Sock is inside the vacuum")
+  reverse_arrows(tab, [1, 2, 2])
+  wait(1s)
+  expect tab.is_visible("3 reversals, and par is 3.")
+}
+
+test "a meal is carried onto a puddle, and once it's switched off there's no checking" {
+  set_time_limit(180s)
+  tab = open_tab("/")
+  open_maker(tab)
+  add_arrow(tab, "Dog", "Vacuum")
+  tab.click(switch_of(3))
+  tab.click("Flooded house")
+  place(tab, "sock", "e1")
+  place(tab, "dog", "d3")
+  expect run_check(tab) == "Par is 9."
+  tab.click("Play")
+  reverse_arrows(tab, [3])
+  expect drawn_on(tab, "vacuum") == "d3" and not is_drawn_swallowed(tab, "vacuum")
+  expect drawn_on(tab, "dog") == "c3"
+  for number in [3, 3, 2, 2, 3, 2, 2, 1] { tab.press("{number}") }
+  wait(2s)
+  expect tab.is_visible("9 reversals, and par is 9.")
+  tab.click(css("dialog button", text: "Back to the maker"))
+  expect finding(tab) == "Par is 9."
+  tab.click(switch_of(3))
+  expect finding(tab) == "Place everything, and then check." and not can_be_used(tab)
+  expect in_tray(tab, "vacuum") == "waiting" and tab.is_disabled("Check")
+  place(tab, "vacuum", "a3")
+  expect tab.is_enabled("Check")
 }

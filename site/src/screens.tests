@@ -1,7 +1,7 @@
 import test_tabs { BrowserTab, css, open_tab, wait }
 
 import ./chart { Arrow }
-import ./examples { circle, full_house, usual_excuse }
+import ./examples { circle, full_house, usual_excuse, with_eaten }
 import ./helpers {
   chalked_arrows, choose_level, copy_link, drawn_tiles, heading, link_to, open_draft, place,
   reverse_arrows, run_check, tally,
@@ -65,6 +65,7 @@ test "a link that breaks a rule or gets no par gives a notice and the usual leve
     (usual_excuse(homework: "d1", dog: "c1"), "breaks the rules"),
     (Layout { ..circle(), arrows: greedy }, "breaks the rules"),
     (Layout { ..circle(), spots: [:waiting; 8] }, "breaks the rules"),
+    (with_eaten(circle(), [2, 3, 4]), "breaks the rules"),
     (usual_excuse(dog: "e2"), "can't be won"),
   )
   tab = open_tab("/")

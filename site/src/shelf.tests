@@ -3,7 +3,8 @@ import test_tabs { BrowserTab, css, open_tab, wait }
 
 import ./examples { circle, usual_excuse }
 import ./helpers {
-  choose_level, copy_link, drawn_tiles, heading, link_to, open_draft, open_maker, run_check,
+  choose_level, copy_link, drawn_tiles, heading, link_to, open_draft, open_maker, place, run_check,
+  switch_of, switched_on,
 }
 import ./layout { Layout, Puzzle }
 
@@ -164,6 +165,41 @@ test "a puzzle that couldn't be saved isn't said to be kept" {
   expect tab.is_visible("It's kept under My puzzles.")
 }
 
+test "the switches are part of a kept puzzle and its link, and a tile that was given up isn't" {
+  set_time_limit(180s)
+  tab = open_slow_tab("/")
+  keep_draft(tab, "The usual excuse", usual_excuse())
+  tab.click("Play")
+  win(tab, [1, 2, 2])
+  tab.click("Back to the maker")
+  tab.click(switch_of(2))
+  expect run_check(tab) == "Par is 3."
+  tab.click("Keep")
+  both: List<Text> = ["The usual excuse | Best 3, par 3 | A+", "The usual excuse | Par 3"]
+  expect my_puzzles(tab).sorted() == both
+  link = copy_link(tab)
+
+  friend = open_tab(link, browser: "friend")
+  wait(1s)
+  expect friend.is_visible("Sock is inside the vacuum")
+  expect drawn_tiles(friend) == "homework b2, dog d1, vacuum a3, sock a3"
+  open_maker(friend)
+  friend.click(switch_of(2))
+  friend.click("Copy puzzle in play")
+  expect switched_on(friend) == [2]
+
+  place(tab, "sock", "c3")
+  tab.click(switch_of(2))
+  expect run_check(tab) == "Par is 3." and copy_link(tab) == link
+  tab.click("Keep")
+  tab.reload()
+  expect my_puzzles(tab).sorted() == both
+  tab.click("Levels")
+  tab.click(css(".kept:not(:has(.mark)) strong"))
+  wait(1s)
+  expect tab.is_visible("Sock is inside the vacuum")
+}
+
 // The build from before there were switches wrote these, so don't work them out afresh.
 const old_puzzle = `{"title":"The usual excuse","layout":{"home":"cottage","spots":[{"placed":7},{"placed":3},{"placed":12},{"placed":15},"absent","absent","absent","absent"],"arrows":[{"eater":"dog","meal":"homework"},{"eater":"vacuum","meal":"sock"}]}}`
 const old_key = "g0YQ1hZoaMDesqICWwKkjMBhW8AJa8D4AcCHN2jBeWQHwXlkA8F5ZAzBeWQPwC7nwC7nwC7nwC7n"
@@ -185,6 +221,7 @@ test "an old link, draft and kept puzzle are still one puzzle, with its result" 
   choose_level(tab, "Doggy bag")
   open_maker(tab)
   expect drawn_tiles(tab) == usual_tiles and run_check(tab) == "Par is 3."
+  expect switched_on(tab).is_empty()
   tab.type("Title", "Old faithful")
   tab.click("Keep")
   expect my_puzzles(tab) == ["Old faithful | Best 3, par 3 | A+"]
