@@ -1,6 +1,20 @@
-.report { width: min(62rem, 100vw - 1.5rem); max-width: none }
+.report { width: min(62rem, 100vw - 1.5rem); max-width: none; padding-bottom: 0; scroll-padding-bottom: 7rem }
 header { display: flex; align-items: start; justify-content: space-between }
-footer { display: flex; flex-wrap: wrap; align-items: center; justify-content: end; gap: 0.5rem 1rem; margin-top: 1rem }
+
+/* The buttons stay in view while the levels scroll behind them. */
+footer {
+  position: sticky;
+  bottom: 0;
+  display: flex;
+  flex-wrap: wrap;
+  align-items: center;
+  justify-content: end;
+  gap: 0.5rem 1rem;
+  margin-top: 0.4rem;
+  padding-block: 0.6rem 1.5rem;
+  background: inherit;
+}
+
 footer p { margin: 0 }
 h2 { font: 800 1.5rem var(--font-heading) }
 h3 { margin: 0.9rem 0 0; font-size: 0.95rem }
@@ -33,3 +47,8 @@ h3 { margin: 0.9rem 0 0; font-size: 0.95rem }
 .kept { position: relative; display: grid }
 .kept .cast { padding-right: 1.4rem }
 .delete { position: absolute; inset: auto 0.15rem 0.15rem auto }
+
+@media (max-width: 760px) {
+  footer { column-gap: 0.5rem; padding-bottom: 0.8rem; border-top: 1px solid var(--border) }
+  footer button { flex: auto; padding-inline: 0.4rem; font-size: 0.875rem }
+}

@@ -46,7 +46,7 @@ pub view ReportCard(on.close) {
     }
     <MyPuzzles/>
     <footer>
-      <p>"Want more? Each pop quiz is a new puzzle."</p>
+      <p class="wide-only">"Want more? Each pop quiz is a new puzzle."</p>
       <button on.click={screens.take_quiz()}><Icon name={icons.dices}/>"Take a pop quiz"</button>
       <button on.click={screens.open_maker()}><Icon name={icons.pencil}/>"Make a puzzle"</button>
     </footer>

@@ -78,3 +78,24 @@ test "picking the level that's being played loses no moves" {
   tab.click("Undo")
   expect tally(tab) == "2 reversals"
 }
+
+test "on a phone, the report card opens with the quiz and the maker in view" {
+  set_time_limit(120s)
+  tab = open_tab("/")
+  (width, height) = each((360, 740), (740, 360))
+  tab.resize(width, height)
+  tab.click("Levels")
+  wait(1s)
+  card = tab.bounding_box(css(".report"))
+  expect card.y >= 0.0 and card.y + card.height <= F64(height)
+  for button in ["Make a puzzle", "Take a pop quiz"] {
+    box = tab.bounding_box(button)
+    expect box.y >= card.y and box.y + box.height <= card.y + card.height
+    expect box.x >= 0.0 and box.x + box.width <= F64(width)
+  }
+
+  // They don't keep the last level out of reach.
+  expect not tab.overflows_horizontally(css(".report"))
+  tab.click(css(".assignment strong", text: "The final exam"))
+  expect heading(tab) == "Week 3, Friday The final exam"
+}
