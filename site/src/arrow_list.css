@@ -17,3 +17,4 @@ p { display: grid; place-content: center; min-height: 2.6em; margin: 0; color: i
 
 /* Nine arrows are taller than a phone, so a refusal stays on the screen. */
 .refusal { position: sticky; bottom: 0; background: #27493f; color: #ffd447; font-weight: 700 }
+li :is(button, input), form > * { scroll-margin-bottom: 3.5rem }
