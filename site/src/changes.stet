@@ -2,7 +2,7 @@
 import ./chart { Arrow }
 import ./homes { Home }
 import ./house { Tile }
-import ./layout { Fault, Layout, Spot, max_arrows, may_start_on, misfit }
+import ./layout { Fault, Layout, Spot, max_arrows, may_start_on, misfit, same_meals_are_as_deep }
 import ./narration { sentence, the }
 import ./things { Thing }
 
@@ -23,6 +23,20 @@ pub fn changed(layout: Layout, change: Change) -> Layout {
   // Whatever is in a draft, any house can be chosen.
   claim if layout.obeys_rules() and change is :choose_home(_) { succeeds }
 
+  // No change loses a thing that wasn't removed, and a switch never moves another switch.
+  claim if succeeds {
+    every thing: Thing {
+      if result.spot(thing) == :absent { layout.spot(thing) == :absent or change == :remove(thing) }
+    }
+  }
+
+  claim if succeeds and change is :set_eaten(link, is_on) {
+    every other, arrow in result.arrows {
+      result.is_already_eaten(arrow)
+        == if other == link { is_on } else { layout.is_already_eaten(arrow) }
+    }
+  }
+
   if change is :set_eaten(link, true) {
     Arrow { eater, meal } = layout.arrows[link]
     if layout.spot(meal) is :inside(holder) and holder != eater {
@@ -31,6 +45,14 @@ pub fn changed(layout: Layout, change: Change) -> Layout {
   }
 
   next = proposed(layout, change)
+  if change is :choose_home(_) {
+    prove every thing: Thing {
+      if layout.is_at_most_deep(thing, 7) { next.is_at_most_deep(thing, 7) }
+    } by {
+      same_meals_are_as_deep(layout, next, thing, 7)
+    }
+  }
+
   if next.fault() is some(fault) { fail fault }
   next
 }

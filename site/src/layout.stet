@@ -6,8 +6,11 @@ import ./chart { Arrow, Chart }
 import ./homes { Home }
 import ./house { House, Tile }
 import ./places { Place, Places }
-import ./position { Position }
+import ./position { Position, same_positions_move_alike }
+import ./routes { Routes }
 import ./things { Thing }
+
+part proofs/layout
 
 pub const max_arrows = 9
 const max_depth_inside = Thing.all.size - 1
@@ -68,6 +71,15 @@ data Nesting { outermost: Thing, depth: Size }
 
 // This is none if the chain of eaters is longer than the limit, as it is if it goes in a circle.
 fn Layout.nesting(self, thing: Thing, limit: Size = max_depth_inside) -> Nesting? {
+  claim (result is not none) == @is_at_most_deep(thing, limit)
+  claim if result is some(found) {
+    found.depth <= limit
+      and @spot(found.outermost) is not :inside(_)
+      and (found.depth == 0) == (@spot(thing) is not :inside(_))
+  }
+
+  decreases limit
+
   :inside(eater) = @spot(thing) else return Nesting { outermost: thing, depth: 0 }
   if limit == 0 { return none }
   outer = try @nesting(eater, limit: limit - 1)
@@ -138,6 +150,9 @@ pub fn Layout.start(self) -> Position? {
   claim (result is not none) == (@obeys_rules() and @is_all_placed())
   claim if result is some(start) { @starts_at(start) }
 
+  // No puzzle is won before it's begun, even with the homework inside something on the mat.
+  claim if result is some(start) { not start.is_won(@home.house()) }
+
   if @fault() is not none or not @waiting().is_empty() { return none }
   var chart = Chart()
   for link, arrow in @arrows {
@@ -146,19 +161,50 @@ pub fn Layout.start(self) -> Position? {
     _ = chart.add(arrow)
   }
 
+  prove every thing: Thing { @spot(thing) == :absent or @tile_under(thing) is not none } by {
+    outermost_is_present(self, thing, max_depth_inside)
+  }
+
   Position(chart, @places())
 }
 
 // Where everything starts, leaving out whatever is waiting and all that's inside it. Each meal is
 // put on its eater's tile and swallowed there as it would be in play, so the deepest goes first.
 pub fn Layout.places(self) -> Places {
+  claim every thing: Thing { result.get(thing) == @place_after_meals(thing, 0) }
+
+  prove every meal: Thing {
+    if @spot(meal) is :inside(eater) and @nesting(meal) is some(inner) {
+      @nesting(eater) is some(outer)
+        and outer.outermost == inner.outermost
+        and outer.depth + 1 == inner.depth
+    }
+  } by {
+    if @spot(meal) is :inside(eater) { higher_limit_finds_the_same(self, eater, max_depth_inside) }
+  }
+
   var places = Places()
-  for thing in Thing.all {
+  for at, thing in Thing.all {
+    invariant every other: Thing {
+      if Int(other) < at {
+        places.get(other) == @place_after_meals(other, max_depth_inside)
+      } else {
+        places.get(other) is none
+      }
+    }
+
     if @tile_under(thing) is some(tile) { places.put_on_floor(thing, tile) }
   }
 
   for depth in reverse 1..=max_depth_inside {
-    for meal in Thing.all {
+    invariant every thing: Thing { places.get(thing) == @place_after_meals(thing, depth) }
+
+    for at, meal in Thing.all {
+      invariant every thing: Thing {
+        places.get(thing)
+          == @place_after_meals(thing, if Int(thing) < at { depth - 1 } else { depth })
+      }
+
       :inside(eater) = @spot(meal) else continue
       if @nesting(meal)?.depth == depth and @tile_under(meal) is not none {
         places.swallow(eater, meal)
@@ -169,8 +215,34 @@ pub fn Layout.places(self) -> Places {
   places
 }
 
+// Where a thing is once the meals that are deeper than this have been swallowed.
+spec fn Layout.place_after_meals(self, thing: Thing, depth: Int) -> Place? {
+  tile = @tile_under(thing) else return none
+  if @spot(thing) is :inside(eater) and @nesting(thing) is some(found) and found.depth > depth {
+    Place.inside(eater)
+  } else {
+    Place.floor(tile)
+  }
+}
+
 fn Layout.tile_under(self, thing: Thing) -> Tile? {
   if @spot((try @nesting(thing)).outermost) is :placed(tile) { tile } else { none }
+}
+
+// If play ever gets things to where a layout starts them, it goes on from there just as the layout
+// does. So a meal that's already eaten can't be told from one that was swallowed in play.
+pub proof fn eaten_meals_behave_as_swallowed_ones(
+  layout: Layout,
+  routes: Routes,
+  played: Position,
+  link: Size,
+) {
+  require layout.starts_at(played) and link < layout.arrows.size
+  claim if layout.start() is some(start) {
+    start.is_same_as(played) and start.after(routes, link).is_same_as(played.after(routes, link))
+  }
+
+  if layout.start() is some(start) { same_positions_move_alike(routes, start, played, link) }
 }
 
 // The layout of a game's start, in one of the six houses.
@@ -207,7 +279,7 @@ spec fn Layout.has_fair_spot(self, thing: Thing) -> Bool {
 }
 
 // There are eight things, so a chain of more than seven eaters has one that's inside itself.
-spec fn Layout.is_at_most_deep(self, thing: Thing, stomachs: Int) -> Bool {
+pub spec fn Layout.is_at_most_deep(self, thing: Thing, stomachs: Int) -> Bool {
   decreases stomachs
 
   if @spot(thing) is :inside(eater) { stomachs > 0 and @is_at_most_deep(eater, stomachs - 1) }

@@ -67,6 +67,7 @@ pub fn Places.tile_under(self, thing: Thing) -> Tile? {
 
 // The number of stomachs between a thing and the floor.
 pub fn Places.depth(self, thing: Thing) -> Size {
+  claim terminates
   decreases time_since_meal(@eaters, thing)
 
   if @holder(thing) is some(holder) { 1 + @depth(holder) } else { 0 }

@@ -19,7 +19,11 @@ spec fn only_holds_meals(chart: Chart, places: Places) -> Bool {
 }
 
 pub fn Position.new(chart: Chart, places: Places) -> Position {
-  require Thing.all.all(eater => places.contents(eater).all(meal => chart.lets_eat(eater, meal)))
+  // This doesn't call lets_eat, which keeps the prover from reading the levels' constant.
+  require Thing.all.all(thing => {
+    places.holder(thing) is none
+      or chart.arrows.any(arrow => arrow.meal == thing and places.holder(thing) == arrow.eater)
+  })
 
   Position { chart, places }
 }
