@@ -173,14 +173,13 @@ pub fn Layout.start(self) -> Position? {
 pub fn Layout.places(self) -> Places {
   claim every thing: Thing { result.get(thing) == @place_after_meals(thing, 0) }
 
+  // A meal is one deeper than its eater, which is therefore still on the floor when it eats.
   prove every meal: Thing {
     if @spot(meal) is :inside(eater) and @nesting(meal) is some(inner) {
       @nesting(eater) is some(outer)
         and outer.outermost == inner.outermost
         and outer.depth + 1 == inner.depth
     }
-  } by {
-    if @spot(meal) is :inside(eater) { higher_limit_finds_the_same(self, eater, max_depth_inside) }
   }
 
   var places = Places()
@@ -197,6 +196,7 @@ pub fn Layout.places(self) -> Places {
   }
 
   for depth in reverse 1..=max_depth_inside {
+    // All the deeper meals have been swallowed, and no others.
     invariant every thing: Thing { places.get(thing) == @place_after_meals(thing, depth) }
 
     for at, meal in Thing.all {

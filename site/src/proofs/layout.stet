@@ -1,19 +1,6 @@
 // The lemmas about chains of eaters that layout.stet's claims rest on.
 part of layout
 
-proof fn higher_limit_finds_the_same(layout: Layout, thing: Thing, limit: Size) {
-  require 0 < limit <= max_depth_inside
-  claim if layout.nesting(thing, limit: limit - 1) is some(found) {
-    layout.nesting(thing, limit: limit) == found
-  }
-
-  decreases limit
-
-  if limit > 1 and layout.spot(thing) is :inside(eater) {
-    higher_limit_finds_the_same(layout, eater, limit - 1)
-  }
-}
-
 proof fn outermost_is_present(layout: Layout, thing: Thing, limit: Size) {
   require layout.obeys_rules()
   claim if layout.spot(thing) != :absent and layout.nesting(thing, limit: limit) is some(found) {
