@@ -1,4 +1,4 @@
-import ./examples { circle, full_house, layout_in }
+import ./examples { circle, full_house, layout_in, with_eaten }
 import ./quiz { pop_quiz }
 
 test "a code reads back, and no part of it reads as anything" (shared: Shared) {
@@ -33,6 +33,11 @@ test "old links still open the same puzzles" {
     "110.wTg6gmwtPrZEWm_Dq4NGENYWaGjA3rKkAlsCpIzAYVvACWvA-AHAhzfAYVvA-AHAhzfAYVtowXlkBsF5ZAHBeWQIwXlkA8Au58Au58Au58Au5w"
   ) == Shared.homemade(Puzzle { title: "Zoë", layout: circle() })
 }
+
+// This was made when the switches were new.
+expect read_code(
+  "115.wTg6gmwtPrZEWm_Dq4NGENYWaGjA3rKkAlsCpIzAYVvACWvA-AHAhzfAYVvA-AHAhzfAYVtowXlkBsF5ZAHBJCzAYVvBJCzA-AHALufALufALufALuc"
+) == Shared.homemade(Puzzle { title: "Zoë", layout: with_eaten(circle(), [2, 3]) })
 
 // A quiz's link only holds its number, so a change to the dealing would change what it opens.
 test "a quiz's number still deals the same quiz" {
