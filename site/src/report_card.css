@@ -1,21 +1,7 @@
-.report { width: min(62rem, 100vw - 1.5rem); max-width: none; padding-bottom: 0; scroll-padding-bottom: 7rem }
+.report { width: min(62rem, 100vw - 1.5rem); max-width: none }
 header { display: flex; align-items: start; justify-content: space-between }
-
-/* The buttons stay in view while the levels scroll behind them. */
-footer {
-  position: sticky;
-  bottom: 0;
-  display: flex;
-  flex-wrap: wrap;
-  align-items: center;
-  justify-content: end;
-  gap: 0.5rem 1rem;
-  margin-top: 0.4rem;
-  padding-block: 0.6rem 1.5rem;
-  background: inherit;
-}
-
-footer p { margin: 0 }
+.more { display: flex; flex-wrap: wrap; align-items: center; gap: 0.5rem 1rem; margin-top: 0.6rem }
+.more p { margin: 0 auto 0 0 }
 h2 { font: 800 1.5rem var(--font-heading) }
 h3 { margin: 0.9rem 0 0; font-size: 0.95rem }
 .week { display: grid; grid-template-columns: repeat(auto-fit, minmax(9.2rem, 1fr)); gap: 0.5rem; margin-top: 0.3rem }
@@ -49,6 +35,6 @@ h3 { margin: 0.9rem 0 0; font-size: 0.95rem }
 .delete { position: absolute; inset: auto 0.15rem 0.15rem auto }
 
 @media (max-width: 760px) {
-  footer { column-gap: 0.5rem; padding-bottom: 0.8rem; border-top: 1px solid var(--border) }
-  footer button { flex: auto; padding-inline: 0.4rem; font-size: 0.875rem }
+  .more { column-gap: 0.5rem }
+  .more button { flex: auto; padding-inline: 0.4rem; font-size: 0.875rem }
 }

@@ -27,6 +27,11 @@ pub view ReportCard(on.close) {
         <Icon name={icons.x}/>
       </button>
     </header>
+    <div class="more">
+      <p class="wide-only">"Want more? Each pop quiz is a new puzzle."</p>
+      <button on.click={screens.take_quiz()}><Icon name={icons.dices}/>"Take a pop quiz"</button>
+      <button on.click={screens.open_maker()}><Icon name={icons.pencil}/>"Make a puzzle"</button>
+    </div>
     for week in 0..term.size / weekdays.size {
       <h3>"Week {week + 1}"</h3>
       <div class="week">
@@ -45,11 +50,6 @@ pub view ReportCard(on.close) {
       </div>
     }
     <MyPuzzles/>
-    <footer>
-      <p class="wide-only">"Want more? Each pop quiz is a new puzzle."</p>
-      <button on.click={screens.take_quiz()}><Icon name={icons.dices}/>"Take a pop quiz"</button>
-      <button on.click={screens.open_maker()}><Icon name={icons.pencil}/>"Make a puzzle"</button>
-    </footer>
   </dialog.Dialog>
 }
 

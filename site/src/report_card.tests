@@ -1,6 +1,6 @@
 import test_tabs { css, open_tab, wait }
 
-import ./helpers { choose_level, drawn_on, heading, reverse_arrows, tally }
+import ./helpers { choose_level, drawn_on, heading, open_maker, reverse_arrows, run_check, tally }
 
 with test_tabs
 
@@ -84,6 +84,11 @@ test "on a phone, the report card opens with the quiz and the maker in view" {
   tab = open_tab("/")
   (width, height) = each((360, 740), (740, 360))
   tab.resize(width, height)
+
+  // Keeping a puzzle leaves a notice at the foot of the screen, which mustn't cover them.
+  open_maker(tab)
+  expect run_check(tab) == "Par is 3."
+  tab.click("Keep")
   tab.click("Levels")
   wait(1s)
   card = tab.bounding_box(css(".report"))
@@ -92,6 +97,7 @@ test "on a phone, the report card opens with the quiz and the maker in view" {
     box = tab.bounding_box(button)
     expect box.y >= card.y and box.y + box.height <= card.y + card.height
     expect box.x >= 0.0 and box.x + box.width <= F64(width)
+    expect not box.overlaps(tab.bounding_box(css(".toast")))
   }
 
   // They don't keep the last level out of reach.
