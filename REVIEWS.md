@@ -25,3 +25,36 @@ Each of these was seen, and could cost a player something. README.md allows the 
 5. **Some dead ends get no warning.** After 2, 3, 3 in "The final exam", the page says nothing. A hint only says that it can't find a way.
 6. **Keep in the game takes back a new title.** Keep a puzzle as "Old" and play it. Go back to the maker, and keep it as "New". Press "Back to the game", and Keep there. It's listed as "Old" again, with its result.
 7. **A link that's already in the address does nothing.** Open a link, press "Back to the maker", and go to the same link in that tab. The maker stays. In a game, the moves stay. A reload does open the puzzle at its start.
+
+## 2027-01-08, a second review, at 06f076b
+
+**One small bug: a wrong message on a full disk.** It loses nothing. No wrong move, par or grade was found.
+
+### The bug
+
+**Deleting a puzzle that couldn't be saved says that it's kept.** This was seen both times that it was tried.
+- Input: leave the browser no room for the site (here, a storage quota of one byte, set through DevTools). Check a copy of "The usual excuse", and press Keep, which rightly says "Your changes couldn't be saved on this device." Open the report card, delete that puzzle, and confirm.
+- The right answer: no word of success for that Keep, since the puzzle was never saved and has now been deleted.
+- What it did: the warning went away, and "It's kept under My puzzles." appeared, over an empty My puzzles.
+
+### What was tried
+
+All of it was on the released site, in Chromium, and where the first review didn't look.
+- A real upgrade from the build before the switches (c9b345e), with 23 kept puzzles, 31 links, a draft and five levels' results. All were the same afterwards, and keeping each puzzle again added none.
+- About 5,900 random clicks, taps and keys across all the screens, with links, Back, Forward and reloads, often in the middle of an animation. The note always agreed with what was inside what, and the saved level results with the wins. So did 475 previews with their moves, and about 1,300 chalkboards, as drawn, with their charts. 764 hints were followed, and each won just when it said "1 reversal".
+- A full disk, blocked storage after its warning is dismissed, site data cleared while the page is open, a killed browser, and a page that Back restores after another tab has saved.
+- Plain http, and links with a query or `index.html` in them.
+- Shortcuts in dialogs, on switches and after the focused button goes. The number pad, Caps Lock, and Japanese input and half an emoji in a title.
+- Eight screens from 320 by 568 to 1920 by 1080, two of them dark, on which every control could be reached. The largest check with the processor slowed four times (34 s, and no pause over 0.3 s).
+
+### For the owner to decide
+
+These go on from the seven above.
+
+8. **A failed save only warns once.** With storage blocked, win the first level and dismiss the warning. Win "Doggy bag", and there's no new one. The report card says "2 of 15 handed in", and a reload makes that 0. On a full disk, a second Keep says nothing either way, and its puzzle is listed until a reload, though there the browser asks before leaving.
+9. **A crash can lose the last minute's level results and draft.** Keep a puzzle, add the cat to the draft, win the first level, and kill the browser 2 to 40 s later. The cat and the win are gone, and the kept puzzle isn't. After 75 s, or an ordinary quit, nothing is lost.
+10. **A small phone on its side can't show the house and the arrows together.** At 740 by 360, the house of "The final exam" fills the first screen, and the chalkboard is below it.
+11. **My puzzles aren't in alphabetical order.** They're listed as "Puzzle 10", "Puzzle 2", "Zebra", "apple".
+12. **The question before a delete cuts off a title that's one long word,** such as 40 Ws, and scrolls sideways to show the rest.
+
+Once in the random steps, Forward from the title field to a link brought up "This page has changed, and your text may not have been saved." It didn't come back in two tries by hand, and in those the title was saved.
