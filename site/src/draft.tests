@@ -2,7 +2,10 @@ import json
 import test_tabs { css, open_tab, wait }
 
 import ./examples { usual_excuse }
-import ./helpers { choose_level, drawn_on, drawn_tiles, open_maker, place, reverse_arrows, tally }
+import ./helpers {
+  choose_level, drawn_on, drawn_tiles, finding, open_draft, open_maker, place, question,
+  reverse_arrows, run_check, tally,
+}
 
 with test_tabs
 
@@ -74,4 +77,49 @@ test "a draft can still be edited when the storage is full" {
   open_maker(tab)
   place(tab, "dog", "e2")
   expect drawn_on(tab, "dog") == "e2"
+}
+
+test "Copy puzzle in play asks before it replaces a draft, and a yes is one edit" {
+  set_time_limit(120s)
+  tab = open_tab("/")
+  open_maker(tab)
+  tab.click("Copy puzzle in play")
+  expect question(tab) == "" and tab.is_disabled("Undo")
+
+  with_cat = "{usual_tiles}, cat c3"
+  place(tab, "cat", "c3")
+  tab.type("Title", "Work in progress")
+  expect run_check(tab) == "Par is 3."
+  tab.click("Copy puzzle in play")
+  expect question(tab).contains("“Work in progress”")
+  tab.press("z")
+  tab.click("Cancel")
+  expect drawn_tiles(tab) == with_cat and tab.value("Title") == "Work in progress"
+  expect finding(tab) == "Par is 3."
+  tab.reload()
+  open_maker(tab)
+  expect drawn_tiles(tab) == with_cat
+
+  tab.click("Copy puzzle in play")
+  tab.click("Replace")
+  expect drawn_tiles(tab) == usual_tiles and tab.value("Title") == "The usual excuse"
+  tab.click("Undo")
+  expect drawn_tiles(tab) == with_cat and tab.value("Title") == "Work in progress"
+  expect tab.is_disabled("Undo")
+}
+
+test "a draft that differs from the copy only in its title is asked about too" {
+  tab = open_tab("/")
+  open_draft(tab, "Mine", usual_excuse())
+  tab.click("Copy puzzle in play")
+  expect question(tab).contains("“Mine”")
+}
+
+test "a yes doesn't replace a draft that another tab made while the question was up" {
+  tab = open_tab("/")
+  open_draft(tab, "Mine", usual_excuse())
+  tab.click("Copy puzzle in play")
+  open_draft(tab, "Newer", usual_excuse(dog: "e2"))
+  tab.click("Replace")
+  expect question(tab).contains("“Newer”") and drawn_on(tab, "dog") == "e2"
 }

@@ -150,3 +150,6 @@ pub fn chalked_arrows(tab: BrowserTab) -> List<Text> {
     label.replace("Reverse: ", "")
   })
 }
+
+// All that a yes-or-no question says, or "" if none is being asked.
+pub fn question(tab: BrowserTab) -> Text { tab.texts(css("dialog.confirm")).join("") }
