@@ -34,6 +34,19 @@ claim never uses Storage.set except [
   Storage.set_file,
 ]
 
+// The draft only changes by the player's own edits and their Undo, unless they say yes to
+// replacing it.
+claim never uses draft.save except [
+  draft.open,
+  draft.make,
+  draft.type_title,
+  draft.undo_step,
+  draft.redo_step,
+  draft.replace_with,
+]
+
+claim before draft.replace_with(_) { dialog.confirm returned true }
+
 // A kept puzzle is only deleted after a yes.
 claim before shelf.delete(_) { dialog.confirm returned true }
 

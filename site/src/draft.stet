@@ -68,7 +68,9 @@ pub fn finish_title() {
   @typing = none
 }
 
-pub fn copy_puzzle_in_play() { step_to(game.level.puzzle()) }
+pub fn copy_puzzle_in_play() { replace_with(game.level.puzzle()) }
+
+pub fn replace_with(take other: Puzzle) { step_to(other) }
 
 pub fn undo_step() {
   finish_title()
