@@ -16,8 +16,8 @@ main { display: grid; grid-template-columns: minmax(0, 1fr) minmax(21rem, 37%); 
 .scene p { max-width: 38rem; color: var(--foreground); line-height: 1.3; text-wrap: balance }
 .checking { --portrait-size: 6rem; grid-column: 1 / -1; display: grid; justify-items: center; gap: 1rem; padding-block: 18svh }
 
-/* A notice may hold a whole link. */
-.page :global(.toast) { overflow-wrap: anywhere }
+/* A notice may hold a whole link, and a question a title that's one long word. */
+.page :global(:is(.toast, dialog.confirm p)) { overflow-wrap: anywhere }
 
 @media (max-width: 760px) {
   .page { padding: 0.5rem 0.75rem 1.5rem }

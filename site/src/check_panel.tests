@@ -4,7 +4,7 @@ import ./examples { circle, full_house }
 import ./helpers {
   add_arrow, choose_level, drawn_tiles, finding, follow_hints, heading, make_puzzle, open_draft,
   open_maker, pick_up, place, play_draft, reverse_arrows, run_check, tally, drawn_on, in_tray,
-  is_drawn_swallowed, story, switch_of,
+  is_drawn_swallowed, story, switch_of, replace_draft,
 }
 
 with test_tabs
@@ -47,7 +47,7 @@ test "the verdict outlasts a new title and a refusal, and no other edit" {
     1 => add_arrow(tab, "Sock", "Homework")
     2 => tab.click("Turn arrow 3")
     3 => tab.click("Remove arrow 4")
-    4 => tab.click("Copy puzzle in play")
+    4 => replace_draft(tab)
     5 => tab.click(switch_of(1))
     else => open_draft(tab, "From another tab", full_house())
   }

@@ -1,6 +1,7 @@
 // The puzzle that's being made, which the browser keeps.
 import storage
 import extra/undo
+import widgets/dialog
 
 import ./changes { Change, changed, reason_for }
 import ./game
@@ -68,7 +69,25 @@ pub fn finish_title() {
   @typing = none
 }
 
-pub fn copy_puzzle_in_play() { replace_with(game.level.puzzle()) }
+pub action copy_puzzle_in_play() {
+  skip if running
+
+  in_play = game.level.puzzle()
+
+  // If another tab changes the draft meanwhile, the yes wasn't about that one.
+  while @puzzle != in_play {
+    asked_about = copy @puzzle
+    is_agreed = await dialog.confirm(
+      "Replace your draft?",
+      detail: "“{asked_about.title}” will make way for a copy of the puzzle in play.",
+      accept: "Replace",
+      is_destructive: true,
+    )
+
+    if not is_agreed { return }
+    if @puzzle == asked_about { return replace_with(in_play) }
+  }
+}
 
 pub fn replace_with(take other: Puzzle) { step_to(other) }
 

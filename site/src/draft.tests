@@ -4,7 +4,7 @@ import test_tabs { css, open_tab, wait }
 import ./examples { usual_excuse }
 import ./helpers {
   choose_level, drawn_on, drawn_tiles, finding, open_draft, open_maker, place, question,
-  reverse_arrows, run_check, tally,
+  replace_draft, reverse_arrows, run_check, tally,
 }
 
 with test_tabs
@@ -21,7 +21,7 @@ test "the maker opens on the start of the puzzle in play, and after that on the 
   tab.reload()
   open_maker(tab)
   expect drawn_tiles(tab) == doggy_bag_tiles
-  tab.click("Copy puzzle in play")
+  replace_draft(tab)
   expect drawn_tiles(tab) == usual_tiles
   tab.click("Undo")
   place(tab, "dog", "e2")
@@ -100,8 +100,7 @@ test "Copy puzzle in play asks before it replaces a draft, and a yes is one edit
   open_maker(tab)
   expect drawn_tiles(tab) == with_cat
 
-  tab.click("Copy puzzle in play")
-  tab.click("Replace")
+  replace_draft(tab)
   expect drawn_tiles(tab) == usual_tiles and tab.value("Title") == "The usual excuse"
   tab.click("Undo")
   expect drawn_tiles(tab) == with_cat and tab.value("Title") == "Work in progress"
@@ -122,4 +121,12 @@ test "a yes doesn't replace a draft that another tab made while the question was
   open_draft(tab, "Newer", usual_excuse(dog: "e2"))
   tab.click("Replace")
   expect question(tab).contains("“Newer”") and drawn_on(tab, "dog") == "e2"
+}
+
+test "on a phone, the question shows the whole of the longest title" {
+  tab = open_tab("/")
+  tab.resize(360, 740)
+  open_draft(tab, "W".repeat(40), usual_excuse())
+  tab.click("Copy puzzle in play")
+  expect not tab.overflows_horizontally(css("dialog.confirm"))
 }

@@ -153,3 +153,8 @@ pub fn chalked_arrows(tab: BrowserTab) -> List<Text> {
 
 // All that a yes-or-no question says, or "" if none is being asked.
 pub fn question(tab: BrowserTab) -> Text { tab.texts(css("dialog.confirm")).join("") }
+
+pub fn replace_draft(tab: BrowserTab) {
+  tab.click("Copy puzzle in play")
+  tab.click("Replace")
+}

@@ -3,8 +3,8 @@ import test_tabs { BrowserTab, css, open_tab, wait }
 
 import ./examples { circle, usual_excuse }
 import ./helpers {
-  choose_level, copy_link, drawn_tiles, heading, link_to, open_draft, open_maker, place, run_check,
-  switch_of, switched_on,
+  choose_level, copy_link, drawn_tiles, heading, link_to, open_draft, open_maker, place,
+  replace_draft, run_check, switch_of, switched_on,
 }
 import ./layout { Layout, Puzzle }
 
@@ -185,7 +185,7 @@ test "the switches are part of a kept puzzle and its link, and a tile that was g
   expect drawn_tiles(friend) == "homework b2, dog d1, vacuum a3, sock a3"
   open_maker(friend)
   friend.click(switch_of(2))
-  friend.click("Copy puzzle in play")
+  replace_draft(friend)
   expect switched_on(friend) == [2]
 
   place(tab, "sock", "c3")
