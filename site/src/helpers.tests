@@ -1,6 +1,6 @@
 // Steps and questions that the page tests share.
 import json
-import test_tabs { BrowserTab, becomes_true, css, wait }
+import test_tabs { BrowserTab, becomes_true, css, open_tab, wait }
 
 import ./blueprint { name_of_tile }
 import ./layout { Layout, Puzzle, Title }
@@ -157,4 +157,35 @@ pub fn question(tab: BrowserTab) -> Text { tab.texts(css("dialog.confirm")).join
 pub fn replace_draft(tab: BrowserTab) {
   tab.click("Copy puzzle in play")
   tab.click("Replace")
+}
+
+// Each puzzle's title, grade and result, as the report card shows them.
+pub fn my_puzzles(tab: BrowserTab) -> List<Text> {
+  tab.click("Levels")
+  lines = List.filled_by(tab.count(css(".kept")), at => {
+    tab.texts(css(".kept:nth-child({at + 1}) :is(strong, small:last-of-type, .mark)")).join(" | ")
+  })
+
+  tab.click("Close")
+  lines
+}
+
+pub fn keep_draft(tab: BrowserTab, title: Title, layout: Layout) {
+  open_draft(tab, title, layout)
+  expect run_check(tab).starts_with("Par is")
+  tab.click("Keep")
+}
+
+pub fn win(tab: BrowserTab, numbers: [Int]) {
+  for number in numbers { tab.press("{number}") }
+  wait(2s)
+  expect tab.is_visible("Handed in!")
+  tab.press("escape")
+}
+
+pub fn open_slow_tab(address: Str) -> BrowserTab {
+  tab = open_tab(address)
+  tab.set_frame_rate(4)
+  wait(1s)
+  tab
 }

@@ -4,7 +4,7 @@ import test_tabs { BrowserTab, css, open_tab, wait }
 import ./examples { circle, usual_excuse }
 import ./helpers {
   choose_level, copy_link, drawn_tiles, heading, link_to, open_draft, open_maker, place,
-  replace_draft, run_check, switch_of, switched_on,
+  replace_draft, run_check, switch_of, switched_on, keep_draft, my_puzzles, open_slow_tab, win,
 }
 import ./layout { Layout, Puzzle }
 
@@ -12,37 +12,6 @@ with test_tabs
 
 const at_par = [4, 1, 2, 2, 2]
 const usual_tiles = "homework b2, dog d1, vacuum a3, sock d3"
-
-// Each puzzle's title, grade and result, as the report card shows them.
-fn my_puzzles(tab: BrowserTab) -> List<Text> {
-  tab.click("Levels")
-  lines = List.filled_by(tab.count(css(".kept")), at => {
-    tab.texts(css(".kept:nth-child({at + 1}) :is(strong, small:last-of-type, .mark)")).join(" | ")
-  })
-
-  tab.click("Close")
-  lines
-}
-
-fn keep_draft(tab: BrowserTab, title: Title, layout: Layout) {
-  open_draft(tab, title, layout)
-  expect run_check(tab).starts_with("Par is")
-  tab.click("Keep")
-}
-
-fn win(tab: BrowserTab, numbers: [Int]) {
-  for number in numbers { tab.press("{number}") }
-  wait(2s)
-  expect tab.is_visible("Handed in!")
-  tab.press("escape")
-}
-
-fn open_slow_tab(address: Str) -> BrowserTab {
-  tab = open_tab(address)
-  tab.set_frame_rate(4)
-  wait(1s)
-  tab
-}
 
 test "a kept puzzle has a result of its own, and keeping it again only renames it" {
   set_time_limit(180s)
