@@ -1,0 +1,1 @@
+// The warning that a save has failed.
