@@ -1,6 +1,10 @@
+import random
 import test_tabs { BrowserTab, css, open_tab, wait }
 
-import ./helpers { choose_level, my_puzzles, open_maker, open_slow_tab, place, run_check, win }
+import ./helpers {
+  choose_level, link_to, my_puzzles, open_maker, open_slow_tab, place, run_check, win,
+}
+import ./levels { term }
 
 with test_tabs
 
@@ -57,4 +61,72 @@ test "each Keep that can't be saved warns afresh, until there's room" {
   expect warnings(tab) == 0 and tab.is_visible(said_kept)
   tab.reload()
   expect my_puzzles(tab).has("The usual excuse | Par 4")
+}
+
+// Everything that the page saves.
+type Save = level_win | puzzle_win | keep | delete | draft | sound
+
+const doggy_bag = term[2].puzzle().layout
+
+// Later wins are better than the first, and each Keep has a new title to save.
+fn make_save(tab: BrowserTab, save: Save, earlier_ones: Int) {
+  moves: List<Int> = if earlier_ones == 0 { [3, 3, 3, 1, 3] } else { [3, 1, 2, 2] }
+  if save is :puzzle_win | :keep {
+    tab.visit(link_to("{save.name} {earlier_ones}", doggy_bag))
+    wait(1s)
+  }
+
+  match save {
+    :level_win => {
+      choose_level(tab, "Doggy bag")
+      win(tab, moves)
+    }
+    :puzzle_win => win(tab, moves)
+    :keep => tab.click("Keep")
+    :delete => {
+      tab.click("Levels")
+      if tab.is_visible(css(".kept")) {
+        tab.click(css(".kept .delete"))
+        tab.click("Delete")
+      }
+
+      tab.click("Close")
+    }
+    :draft => {
+      open_maker(tab)
+      tab.type("Title", "{earlier_ones}")
+      tab.click("Back to the game")
+    }
+    :sound => tab.click("Sound")
+  }
+}
+
+fn results(tab: BrowserTab) -> List<Text> {
+  tab.click("Levels")
+  shown = tab.texts(css(".result"))
+  tab.click("Close")
+  shown
+}
+
+test "whatever came before, a Keep or a new result gets one warning if it can't be saved" {
+  set_time_limit(240s)
+  var rng = random.new(each(1..=4))
+  tab = open_slow_tab("/")
+  var done = List<Save>()
+  for _ in 0..3 {
+    var saves: List<Save> = copy Save.all
+    rng.shuffle(edit saves)
+    for save in saves {
+      is_full = rng.below(4) > 0
+      tab.set_storage_full(is_full)
+      if warnings(tab) > 0 and rng.below(4) > 0 { dismiss(tab) }
+      (warned, before) = (warnings(tab), results(tab))
+      make_save(tab, save, done.count(it => it == save))
+      done.push(save)
+      expect warnings(tab) <= if is_full { 1 } else { warned }
+      if is_full and (save == :keep or (save != :delete and results(tab) != before)) {
+        expect warnings(tab) == 1
+      }
+    }
+  }
 }
