@@ -6,11 +6,13 @@ import widgets/dialog
 import ./changes { Change, changed, reason_for }
 import ./game
 import ./layout { Puzzle, Title }
+import ./warning
 
 // A refusal is shown beside the part of the maker that it's about.
 pub type Part = things | arrows | title
 
-live saved = storage.slot<Puzzle?>("draft", none, on.outside_change: forget_steps())
+live saved = storage.slot<Puzzle?>("draft", none, shows_notice: false, on.outside_change: forget_steps())
+live watcher = warning.watch(:draft, @saved.has_failed)
 var history = undo.History<Puzzle>.new()
 var refusal: (Part, Text)? = none
 

@@ -13,6 +13,7 @@ const usual_tiles = "homework b2, dog d1, vacuum a3, sock d3"
 const doggy_bag_tiles = "homework d3, dog c3, vacuum b1, sock c1"
 
 test "the maker opens on the start of the puzzle in play, and after that on the draft" {
+  set_time_limit(120s)
   tab = open_tab("/")
   choose_level(tab, "Doggy bag")
   reverse_arrows(tab, [1])

@@ -4,8 +4,10 @@ import storage
 import ./attempt { Attempt }
 import ./grades { Marks, counts }
 import ./levels { term }
+import ./warning
 
-live saved = storage.slot("marks", Marks())
+live saved = storage.slot("marks", Marks(), shows_notice: false)
+live watcher = warning.watch(:results, @saved.has_failed)
 
 pub live best = @saved.value.best
 
@@ -13,5 +15,8 @@ pub live best = @saved.value.best
 pub live usual_level = term[term.find_where(level => not @best.has(level.title)) else 0]
 
 pub fn record_if_won(attempt: Attempt) {
-  if counts(attempt) { @saved.change(marks => marks.record(attempt)) }
+  if not counts(attempt) { return }
+  before = copy @best
+  @saved.change(marks => marks.record(attempt))
+  if @best != before { warning.report(:results, @saved.has_failed) }
 }

@@ -7,8 +7,10 @@ import ./attempt { Attempt }
 import ./checking { Solved }
 import ./keeping { Kept, kept_as, key_for }
 import ./layout { Layout, Puzzle, Title }
+import ./warning
 
-live saved = storage.records<Kept>("puzzles")
+live saved = storage.records<Kept>("puzzles", shows_notice: false)
+live watcher = warning.watch(:puzzles, @saved.has_failed)
 
 // One that isn't under its own key was put there by hand, and is left out.
 live trusted = @saved.all.filter((key, kept) => key == key_for(kept.puzzle.layout))
@@ -25,10 +27,28 @@ pub action keep(title: Title, solved: Solved, on_screen: Attempt) {
   var kept = kept_as(title, solved, @saved.all.get(key))
   kept.record(on_screen)
   @saved.set(key, kept)
+  warn_if_still_failing()
   announce_when_saved()
 }
 
-// A save that fails has a notice of its own.
+// Waits until the latest change has been saved, or has failed to be. `has_failed` can't say when
+// that is, since it stays true from an earlier failure. But the write has begun by the next draw,
+// and a tab's calls on files are answered in order, so any read ends after it.
+fn wait_for_save() {
+  await next_draw()
+  _ = await Storage.get_file("puzzles")
+  await until @saved.is_saved or @saved.has_failed
+}
+
+// The watcher only sees the first failure of a run.
+action warn_if_still_failing() {
+  restart if running
+
+  if not @saved.has_failed { return }
+  await wait_for_save()
+  warning.report(:puzzles, @saved.has_failed)
+}
+
 action announce_when_saved() {
   restart if running
 
@@ -37,9 +57,16 @@ action announce_when_saved() {
 }
 
 // This does nothing for a puzzle that isn't kept.
-pub fn record_if_won(attempt: Attempt) {
+pub action record_if_won(attempt: Attempt) {
+  queue if running
+
   layout = attempt.level.homemade_layout() else return
-  if attempt.is_won() { @saved.change(key_for(layout), kept => kept.record(attempt)) }
+  if not attempt.is_won() { return }
+  await until not @saved.is_loading
+  key = key_for(layout)
+  before = @saved.all.get(key)?.best
+  @saved.change(key, kept => kept.record(attempt))
+  if @saved.all.get(key)?.best != before { warn_if_still_failing() }
 }
 
 pub action ask_to_delete(puzzle: Puzzle) {
@@ -56,4 +83,7 @@ pub action ask_to_delete(puzzle: Puzzle) {
   }
 }
 
-pub fn delete(layout: Layout) { @saved.remove(key_for(layout)) }
+pub fn delete(layout: Layout) {
+  @saved.remove(key_for(layout))
+  warn_if_still_failing()
+}

@@ -1,4 +1,5 @@
 import random
+import sim
 import test_tabs { BrowserTab, css, open_tab, wait }
 
 import ./helpers {
@@ -9,6 +10,7 @@ import ./levels { term }
 with test_tabs
 
 const said_kept = "It's kept under My puzzles."
+const doggy_bag = term[2].puzzle().layout
 
 // This counts Stet's own notices too.
 fn warnings(tab: BrowserTab) -> Int {
@@ -51,6 +53,9 @@ test "each Keep that can't be saved warns afresh, until there's room" {
   tab.click("Keep")
   expect warnings(tab) == 1
   dismiss(tab)
+  tab.click("Keep")
+  expect warnings(tab) == 1
+  dismiss(tab)
   place(tab, "homework", "b3")
   expect run_check(tab) == "Par is 4."
   if warnings(tab) > 0 { dismiss(tab) }
@@ -63,10 +68,32 @@ test "each Keep that can't be saved warns afresh, until there's room" {
   expect my_puzzles(tab).has("The usual excuse | Par 4")
 }
 
+test "a Keep that works doesn't warn for a moment because the one before it failed" {
+  set_time_limit(120s)
+  tab = open_slow_tab(link_to("Mine", doggy_bag))
+  tab.set_storage_full(true)
+  tab.click("Keep")
+  dismiss(tab)
+  tab.set_storage_full(false)
+  sim.always(() => warnings(tab) == 0, () => tab.click("Keep"))
+  expect tab.is_visible(said_kept)
+}
+
+test "the draft warns when it starts to fail, and a save that works takes the warning back" {
+  set_time_limit(120s)
+  tab = open_slow_tab("/")
+  tab.set_storage_full(true)
+  open_maker(tab)
+  expect warnings(tab) == 1
+  tab.set_storage_full(false)
+  tab.click("Sound")
+  expect warnings(tab) == 1
+  tab.type("Title", "x")
+  expect warnings(tab) == 0
+}
+
 // Everything that the page saves.
 type Save = level_win | puzzle_win | keep | delete | draft | sound
-
-const doggy_bag = term[2].puzzle().layout
 
 // Later wins are better than the first, and each Keep has a new title to save.
 fn make_save(tab: BrowserTab, save: Save, earlier_ones: Int) {
