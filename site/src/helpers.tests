@@ -189,3 +189,10 @@ pub fn open_slow_tab(address: Str) -> BrowserTab {
   wait(1s)
   tab
 }
+
+pub fn delete_puzzle(tab: BrowserTab, title: Str) {
+  tab.click("Levels")
+  tab.click("Delete {title}")
+  tab.click("Delete")
+  tab.click("Close")
+}

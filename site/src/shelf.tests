@@ -4,7 +4,8 @@ import test_tabs { BrowserTab, css, open_tab, wait }
 import ./examples { circle, usual_excuse }
 import ./helpers {
   choose_level, copy_link, drawn_tiles, heading, link_to, open_draft, open_maker, place,
-  replace_draft, run_check, switch_of, switched_on, keep_draft, my_puzzles, open_slow_tab, win,
+  replace_draft, run_check, switch_of, switched_on, delete_puzzle, keep_draft, my_puzzles,
+  open_slow_tab, win,
 }
 import ./layout { Layout, Puzzle }
 
@@ -62,6 +63,58 @@ test "a win that's undone doesn't count, until Redo brings it back" {
   expect my_puzzles(tab) == ["Circle | Par 5"]
   tab.click("Redo")
   expect my_puzzles(tab) == ["Circle | Best 5, par 5 | A+"]
+}
+
+test "Keep counts the best win since the puzzle came into play, until it's deleted" {
+  set_time_limit(180s)
+  tab = open_slow_tab("/")
+  choose_level(tab, "Doggy bag")
+  open_maker(tab)
+  expect run_check(tab) == "Par is 4."
+  tab.click("Play")
+  for number in [3, 1, 2, 2] { tab.press("{number}") }
+  wait(2s)
+  tab.click("Try again")
+  win(tab, [3, 3, 3, 1, 3])
+  expect my_puzzles(tab).is_empty()
+  tab.click("Keep")
+  expect my_puzzles(tab) == ["Doggy bag | Best 4, par 4 | A+"]
+    and tab.stored(:local, "marks") is none
+  tab.click("Start over")
+  delete_puzzle(tab, "Doggy bag")
+  tab.click("Keep")
+  expect my_puzzles(tab) == ["Doggy bag | Par 4"]
+}
+
+test "a win outlasts Undo, the maker and a new title, and counts for no other puzzle" {
+  set_time_limit(180s)
+  tab = open_slow_tab("/")
+  open_maker(tab)
+  expect run_check(tab) == "Par is 3."
+  tab.click("Play")
+  win(tab, [1, 2, 2])
+  tab.click("Undo")
+  tab.click("Back to the maker")
+  place(tab, "homework", "b3")
+  expect run_check(tab) == "Par is 4."
+  tab.click("Keep")
+  tab.click("Undo")
+  tab.type("Title", "Again")
+  expect run_check(tab) == "Par is 3."
+  tab.click("Play")
+  tab.click("Keep")
+  expect my_puzzles(tab) == ["Again | Best 3, par 3 | A+", "The usual excuse | Par 4"]
+}
+
+test "playing another puzzle, or a reload, forgets a win that was never kept" {
+  set_time_limit(120s)
+  tab = open_slow_tab(link_to("The usual excuse", usual_excuse()))
+  win(tab, [1, 2, 2])
+  tab.click("Undo")
+  if each(true, false) { choose_level(tab, "Doggy bag") } else { tab.reload() }
+  wait(1s)
+  keep_draft(tab, "The usual excuse", usual_excuse())
+  expect my_puzzles(tab) == ["The usual excuse | Par 3"]
 }
 
 test "a level and an exact copy of it don't share a result, and older results still show" {
