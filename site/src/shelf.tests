@@ -1,4 +1,5 @@
 import json
+import random
 import test_tabs { BrowserTab, css, open_tab, wait }
 
 import ./examples { circle, usual_excuse }
@@ -8,6 +9,7 @@ import ./helpers {
   open_slow_tab, win,
 }
 import ./layout { Layout, Puzzle }
+import ./levels { term }
 
 with test_tabs
 
@@ -115,6 +117,86 @@ test "playing another puzzle, or a reload, forgets a win that was never kept" {
   wait(1s)
   keep_draft(tab, "The usual excuse", usual_excuse())
   expect my_puzzles(tab) == ["The usual excuse | Par 3"]
+}
+
+type Step =
+  | win_at_par
+  | win_over_par
+  | start_over
+  | undo_win
+  | retitle
+  | win_another
+  | reload
+  | keep
+  | delete
+  | delete_in_another_tab
+
+// A plain model of one puzzle: its wins that count, the one on the screen, and those on its card.
+type Wins { counting: List<Int> = [], on_screen: List<Int> = [], on_card: List<Int>? = none }
+
+fn Wins.take_step(edit self, step: Step) {
+  match step {
+    :win_at_par | :win_over_par => {
+      @on_screen = [if step == :win_at_par { 4 } else { 5 }]
+      @counting += @on_screen
+      if @on_card is some(earlier) { @on_card = earlier + @on_screen }
+    }
+    :start_over | :undo_win | :retitle => @on_screen = []
+    :win_another | :reload => self = Wins { on_card: @on_card }
+    :keep => @on_card = (@on_card else []) + @counting + @on_screen
+    :delete | :delete_in_another_tab => self = Wins { on_screen: @on_screen }
+  }
+}
+
+fn Wins.card(self) -> List<Text> {
+  wins = @on_card else return []
+  if wins.min() is some(best) { ["Best {best}, par 4"] } else { ["Par 4"] }
+}
+
+fn random_steps(seed: Int) -> List<Step> {
+  var rng = random.new(seed)
+  choices = Step.all[..] + [Step.win_at_par, :win_over_par, :keep, :keep]
+  List.filled_by(20, _ => choices[rng.below(choices.size)])
+}
+
+test "a kept puzzle's result agrees with a plain list of its wins" {
+  set_time_limit(240s)
+  steps: List<Step> = each(
+    [:win_at_par, :keep, :delete, :keep, :start_over, :delete_in_another_tab, :keep],
+    [:win_at_par, :win_another, :keep, :delete, :win_over_par, :undo_win, :retitle, :keep],
+    random_steps(1),
+    random_steps(2),
+    random_steps(3),
+  )
+  layout = term[2].puzzle().layout
+  tab = open_slow_tab(link_to("Mine", layout))
+  var model = Wins {}
+  for at, step in steps {
+    if step is :delete | :delete_in_another_tab and model.on_card is none { continue }
+    if step is :win_at_par | :win_over_par { tab.press("r") }
+    match step {
+      :win_at_par => win(tab, [3, 1, 2, 2])
+      :win_over_par => win(tab, [3, 3, 3, 1, 3])
+      :start_over => tab.press("r")
+      :undo_win => if not model.on_screen.is_empty() { tab.press("z") }
+      :retitle => tab.visit(link_to("Title {at}", layout))
+      :win_another => {
+        tab.visit(link_to("Mine", usual_excuse()))
+        wait(1s)
+        win(tab, [1, 2, 2])
+        tab.visit(link_to("Mine", layout))
+      }
+      :reload => tab.reload()
+      :keep => tab.click("Keep")
+      :delete => delete_puzzle(tab, my_puzzles(tab)[0].cut_text(" | ").0)
+      :delete_in_another_tab => tab.store_file("puzzles/{key_for(layout)}", none)
+    }
+
+    wait(1s)
+    model.take_step(step)
+    expect my_puzzles(tab).map(line => copy line.split_text(" | ").list()[1]) == model.card()
+    expect (tab.stored_file("puzzles/{key_for(layout)}") is none) == (model.on_card is none)
+  }
 }
 
 test "a level and an exact copy of it don't share a result, and older results still show" {
