@@ -29,7 +29,7 @@ pub view CopyLink(level: Level?) {
 pub view Keep(level: Level?) {
   fn keep() {
     if level is some(chosen) and chosen.origin is :homemade(solved) {
-      shelf.keep(chosen.title, solved, game.current)
+      shelf.keep(chosen.title, solved, game.best_win)
     }
   }
 

@@ -18,14 +18,16 @@ live trusted = @saved.all.filter((key, kept) => key == key_for(kept.puzzle.layou
 pub live by_title =
   @trusted.values().sorted_by(kept => (kept.puzzle.title, key_for(kept.puzzle.layout)))
 
-// A win that's on the screen counts.
-pub action keep(title: Title, solved: Solved, on_screen: Attempt) {
+pub fn has(layout: Layout) -> Bool { @saved.all.has(key_for(layout)) }
+
+// The win only counts if it's of this very puzzle.
+pub action keep(title: Title, solved: Solved, best_win: Attempt?) {
   queue if running
 
   await until not @saved.is_loading
   key = key_for(solved.layout)
   var kept = kept_as(title, solved, @saved.all.get(key))
-  kept.record(on_screen)
+  if best_win is some(win) { kept.record(win) }
   @saved.set(key, kept)
   warn_if_still_failing()
   announce_when_saved()

@@ -56,11 +56,14 @@ test "a friend's puzzle is only saved when it's kept, and a win on the screen co
     and my_puzzles(tab) == ["From Zoë | Best 5, par 5 | A+"]
 }
 
-test "a win that's undone doesn't count, until Redo brings it back" {
+test "an undone win that Delete has forgotten doesn't count, until Redo brings it back" {
   set_time_limit(120s)
   tab = open_slow_tab(link_to("Circle", circle()))
   win(tab, at_par)
   tab.click("Undo")
+  tab.click("Keep")
+  expect my_puzzles(tab) == ["Circle | Best 5, par 5 | A+"]
+  delete_puzzle(tab, "Circle")
   tab.click("Keep")
   expect my_puzzles(tab) == ["Circle | Par 5"]
   tab.click("Redo")
