@@ -4,7 +4,7 @@ import test_tabs { BrowserTab, css, open_tab, wait }
 
 import ./examples { circle, usual_excuse }
 import ./helpers {
-  choose_level, copy_link, drawn_tiles, heading, link_to, open_draft, open_maker, place,
+  choose_level, copy_link, drawn_tiles, heading, link_to, open_draft, open_maker, refusal, place,
   replace_draft, run_check, switch_of, switched_on, delete_puzzle, keep_draft, my_puzzles,
   open_slow_tab, win,
 }
@@ -332,4 +332,43 @@ test "an old link, draft and kept puzzle are still one puzzle, with its result" 
   tab.type("Title", "Old faithful")
   tab.click("Keep")
   expect my_puzzles(tab) == ["Old faithful | Best 3, par 3 | A+"]
+}
+
+// The build from before a title of spaces was refused wrote this.
+const nameless_link = "/#92.wTg6gmwtPrZDICAgg0YQ1hZoaMDesqICWwKkjMBhW8AJa8D4AcCHN2jBeWQHwXlkA8F5ZAzBeWQPwC7nwC7nwC7nwC7n"
+
+test "an old link, draft and kept puzzle with a title of spaces open, and need a name to be kept" {
+  set_time_limit(180s)
+  tab = open_slow_tab("/")
+  nameless = old_puzzle.replace("The usual excuse", "   ")
+  tab.store(:local, "draft", nameless)
+  tab.store_file("puzzles/{old_key}", concat([`{"puzzle":`, nameless, `,"par":3,"best":3}`]))
+  tab.visit(nameless_link)
+  tab.reload()
+  wait(1s)
+  expect heading(tab) == "Homemade" and copy_link(tab) == nameless_link
+  win(tab, [1, 2, 2])
+  choose_level(tab, "Doggy bag")
+  tab.click("Levels")
+  expect tab.texts(css(".kept .mark")) == ["A+"]
+  tab.click(css(".kept .assignment"))
+  wait(1s)
+  win(tab, [1, 2, 2])
+
+  choose_level(tab, "Doggy bag")
+  open_maker(tab)
+  expect drawn_tiles(tab) == usual_tiles and run_check(tab) == "Par is 3."
+  expect tab.value("Title") == "   " and tab.is_disabled("Keep")
+  expect refusal(tab) == "A title can't be only white space."
+  tab.type("Title", "Named at last")
+  tab.click("Keep")
+  expect my_puzzles(tab) == ["Named at last | Best 3, par 3 | A+"]
+}
+
+test "Keep in the game doesn't make a nameless card out of an old link" {
+  set_time_limit(120s)
+  tab = open_slow_tab(nameless_link)
+  tab.click("Keep")
+  expect my_puzzles(tab).is_empty()
+  expect tab.has_text(css(".toast"), "A title can't be only white space.")
 }
