@@ -5,7 +5,7 @@ import json { Json }
 
 import ./attempt { Attempt }
 import ./checking { Solved }
-import ./layout { Layout, Puzzle, Title }
+import ./layout { Layout, NewTitle, Puzzle }
 
 // The par is only for the report card. The puzzle is checked again before it's played.
 pub data Kept { puzzle: Puzzle, par: Size, best: Size? = none }
@@ -23,7 +23,7 @@ pub proof fn different_puzzles_have_different_keys(one: Layout, other: Layout) {
 }
 
 // `earlier` is what's stored under this puzzle's key, if anything is.
-pub fn kept_as(title: Title, solved: Solved, earlier: Kept?) -> Kept {
+pub fn kept_as(title: NewTitle, solved: Solved, earlier: Kept?) -> Kept {
   claim result.puzzle == Puzzle { title, layout: solved.layout } and result.par == solved.par
 
   // Keeping a puzzle again keeps its result, and no puzzle gets another's.

@@ -29,7 +29,9 @@ pub type Spot = absent | waiting | placed(Tile) | inside(Thing)
 pub data Layout { home: Home, spots: [Spot; 8], arrows: List<Arrow> }
 pub Layout is Bytes
 
+// Older links, drafts and kept puzzles may have a title of spaces, but nothing is given one now.
 pub type Title = Text where 1 <= it.char_count() <= 40
+pub type NewTitle = Title where not it.is_blank()
 
 pub data Puzzle { title: Title, layout: Layout }
 pub Puzzle is Json

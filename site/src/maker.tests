@@ -1,7 +1,9 @@
+import random
 import test_tabs { BrowserTab, css, open_tab }
 
 import ./helpers {
-  drawn_on, finding, my_puzzles, open_maker, open_slow_tab, place, refusal, run_check,
+  drawn_on, finding, my_puzzles, open_maker, open_slow_tab, place, refusal, replace_draft,
+  run_check,
 }
 
 with test_tabs
@@ -64,6 +66,88 @@ test "a refused title stays to be mended, and nothing can be kept meanwhile" {
   tab.click("Undo")
   expect tab.value("Title") == mended and drawn_on(tab, "homework") == "b3"
   expect refusal(tab) == "" and finding(tab) == "Par is 4."
+}
+
+type Step = type(Text) | move_homework | check | undo | copy_level | leave | reload
+
+data Version { title: Text = "The usual excuse", refused: Text? = none, homework: Text = "b2" }
+
+// A plain model of the maker: all that it has shown and Undo can go back to, the latest last.
+type Versions { all: List<Version> = [Version {}] }
+
+fn Versions.now(self) -> Version { @all[@all.size - 1] }
+
+fn Versions.add(edit self, version: Version) {
+  if version != @now() { @all.push(version) }
+}
+
+// As if the refused text had never been typed.
+fn Versions.drop_refused(edit self) {
+  for version in replace(edit @all, [@all[0]]) { @add(Version { ..version, refused: none }) }
+}
+
+fn Versions.take_step(edit self, step: Step) {
+  if step is :type(_) | :copy_level | :leave | :reload { @drop_refused() }
+  now = @now()
+  match step {
+    :type(text) if bad_titles.has(text) => @add(Version { ..now, refused: text })
+    :type(title) => @add(Version { ..now, title })
+    :move_homework =>
+      @add(Version { ..now, homework: if now.homework == "b2" { "b3" } else { "b2" } })
+    :undo => _ = @all.pop()
+    :copy_level => @add(Version {})
+    :reload => @all = [now]
+    :check | :leave => {}
+  }
+}
+
+const bad_titles: List<Text> = ["", " \u{a0}\u{3000}", "a".repeat(41)]
+
+fn random_steps(seed: Int) -> List<Step> {
+  var rng = random.new(seed)
+  others: List<Step> = [
+    :type(" A "), :type("B"), :move_homework, :move_homework, :move_homework, :check, :undo, :undo,
+    :undo, :copy_level, :leave, :reload,
+  ]
+  choices = others + bad_titles.map(text => Step.type(text))
+  List.filled_by(25, _ => choices[rng.below(choices.size)])
+}
+
+test "the title field agrees with a plain list of what the maker has shown" {
+  set_time_limit(240s)
+  steps: List<Step> = each(
+    [:type("B"), :move_homework, :type(""), :move_homework, :check, :undo, :undo, :undo, :undo],
+    random_steps(1),
+    random_steps(2),
+    random_steps(3),
+  )
+  tab = open_slow_tab("/")
+  open_maker(tab)
+  var model = Versions {}
+  for step in steps {
+    if step == :undo and model.all.size == 1 { continue }
+    if step == :copy_level and Version { ..model.now(), refused: none } == Version {} { continue }
+    model.take_step(step)
+    now = model.now()
+    match step {
+      :type(text) => tab.type("Title", text)
+      :move_homework => place(tab, "homework", now.homework)
+      :check => expect run_check(tab).starts_with("Par is")
+      :undo => tab.click("Undo")
+      :copy_level => replace_draft(tab)
+      :leave => tab.click("Back to the game")
+      :reload => tab.reload()
+    }
+
+    if step is :leave | :reload { open_maker(tab) }
+    tab.click(css(".scene h2"))
+    expect tab.value("Title") == (now.refused else now.title)
+    expect (refusal(tab) == "") == (now.refused is none)
+    expect drawn_on(tab, "homework") == now.homework
+    expect tab.is_disabled("Undo") == (model.all.size == 1)
+    can_be_used = now.refused is none and finding(tab).starts_with("Par is")
+    expect usable_buttons(tab).size == if can_be_used { 3 } else { 0 }
+  }
 }
 
 test "clicking about at random never breaks the maker" {

@@ -6,7 +6,7 @@ import widgets/toasts
 import ./attempt { Attempt }
 import ./checking { Solved }
 import ./keeping { Kept, kept_as, key_for }
-import ./layout { Layout, Puzzle, Title }
+import ./layout { Layout, NewTitle, Puzzle }
 import ./warning
 
 live saved = storage.records<Kept>("puzzles", shows_notice: false)
@@ -21,7 +21,7 @@ pub live by_title =
 pub fn has(layout: Layout) -> Bool { @saved.all.has(key_for(layout)) }
 
 // The win only counts if it's of this very puzzle.
-pub action keep(title: Title, solved: Solved, best_win: Attempt?) {
+pub action keep(title: NewTitle, solved: Solved, best_win: Attempt?) {
   queue if running
 
   await until not @saved.is_loading
