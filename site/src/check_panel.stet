@@ -1,4 +1,4 @@
-// The maker's Check button, its verdict, and what can be done with a puzzle that has a par.
+// The maker's Check button, its verdict, and what can be done with a puzzle that has a par and a title.
 import icons { Icon }
 
 import ./checking { Finding, examine }
@@ -29,7 +29,8 @@ action run_check(layout: Layout) {
 
 pub view CheckPanel() {
   live is_all_placed = @layout.waiting().is_empty()
-  live level: Level? = if @finding is some(:solved(solved)) {
+  live is_titled = draft.refusal_about(:title) is none
+  live level: Level? = if @is_titled and @finding is some(:solved(solved)) {
     homemade(draft.puzzle.title, solved)
   } else {
     none
@@ -47,7 +48,7 @@ pub view CheckPanel() {
       }
     </p>
     <button
-      class.primary={@level is none}
+      class.primary={@finding is not some(:solved(_))}
       disabled={not @is_all_placed}
       on.click={run_check(@layout)}
     >

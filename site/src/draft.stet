@@ -3,21 +3,27 @@ import storage
 import extra/undo
 import widgets/dialog
 
-import ./changes { Change, changed, reason_for }
+import ./changes { Change, changed, reason_for, title_refusal }
 import ./game
-import ./layout { Puzzle, Title }
+import ./layout { NewTitle, Puzzle }
 import ./warning
 
 // A refusal is shown beside the part of the maker that it's about.
 pub type Part = things | arrows | title
 
-live saved = storage.slot<Puzzle?>("draft", none, shows_notice: false, on.outside_change: forget_steps())
+// Text that was refused as a title. Undo takes back the edits made since, and then the text.
+data Refused { text: Text, later_edits: Size = 0 }
+
+live saved =
+  storage.slot<Puzzle?>("draft", none, shows_notice: false, on.outside_change: forget_steps())
+
 live watcher = warning.watch(:draft, @saved.has_failed)
 var history = undo.History<Puzzle>.new()
 var refusal: (Part, Text)? = none
 
-// A run of typing is one step. This is what's in the field, and the draft from before it began.
-var typing: (Text, Puzzle)? = none
+// A run of typing is one step. This is the draft from before it began.
+var before_typing: Puzzle? = none
+var refused: Refused? = none
 
 // A saved draft that breaks a rule counts as none.
 live saved_puzzle: Puzzle? = if @saved.value is some(found) and found.layout.fault() is none {
@@ -27,12 +33,14 @@ live saved_puzzle: Puzzle? = if @saved.value is some(found) and found.layout.fau
 }
 
 pub live puzzle = @saved_puzzle else game.level.puzzle()
-pub live title_field: Text = if @typing is some((text, _)) { text } else { @puzzle.title }
-live is_retitled = @typing is some((_, before)) and before != @puzzle
-pub live can_undo = @history.can_undo() or @is_retitled
+pub live title_field: Text = @refused?.text else @puzzle.title
+live is_retitled = @before_typing is some(before) and before != @puzzle
+live is_just_refused = @refused?.later_edits == 0
+pub live can_undo = @history.can_undo() or @is_retitled or @is_just_refused
 pub live can_redo = @history.can_redo() and not @is_retitled
 
 pub fn refusal_about(part: Part) -> Text? {
+  if part == :title { return title_refusal(@title_field) }
   (about, reason) = try @refusal
   if about == part { reason } else { none }
 }
@@ -43,6 +51,11 @@ pub fn forget_refusal() { @refusal = none }
 pub fn open() {
   @refusal = none
   if @saved_puzzle is none { save(@puzzle) }
+}
+
+pub fn close() {
+  finish_title()
+  @refused = none
 }
 
 // Returns false if the change is refused.
@@ -59,16 +72,16 @@ pub fn make(change: Change) -> ignorable Bool {
 
 // Each key is saved. While the field holds no title, the draft has the one from before the typing.
 pub fn type_title(text: Str) {
-  before = if @typing is some((_, earlier)) { earlier } else { @puzzle }
-  @typing = (text, before)
-  if Title.of(text) is some(title) { return save(Puzzle { ..before, title }) }
-  save(before)
-  @refusal = (:title, "A title has 1 to 40 characters.")
+  before = @before_typing else @puzzle
+  @before_typing = before
+  title = NewTitle.of(text)
+  @refused = if title is none { Refused { text } } else { none }
+  save(Puzzle { ..before, title: title else before.title })
 }
 
 pub fn finish_title() {
-  if @is_retitled and @typing is some((_, before)) { @history.record(before) }
-  @typing = none
+  if @is_retitled and @before_typing is some(before) { @history.record(before) }
+  @before_typing = none
 }
 
 pub action copy_puzzle_in_play() {
@@ -91,29 +104,51 @@ pub action copy_puzzle_in_play() {
   }
 }
 
-pub fn replace_with(take other: Puzzle) { step_to(other) }
+pub fn replace_with(take other: Puzzle) {
+  @refused = none
+  step_to(other)
+}
 
 pub fn undo_step() {
   finish_title()
+  if @is_just_refused {
+    @refused = none
+    return
+  }
+
   var earlier = copy @puzzle
-  if @history.undo(edit earlier) { save(earlier) }
+  if not @history.undo(edit earlier) { return }
+  count_edits(-1)
+  save(earlier)
 }
 
 pub fn redo_step() {
   finish_title()
   var later = copy @puzzle
-  if @history.redo(edit later) { save(later) }
+  if not @history.redo(edit later) { return }
+  if later.title != @puzzle.title { @refused = none }
+  count_edits(1)
+  save(later)
 }
 
 // Otherwise Undo would erase what another tab has done.
 fn forget_steps() {
   @history.clear()
-  @typing = none
+  @before_typing = none
+  if edit @refused is some(typed) { typed.later_edits = 0 }
+}
+
+fn count_edits(more: Int) {
+  if edit @refused is some(typed) { typed.later_edits += more }
 }
 
 fn step_to(take next: Puzzle) {
   finish_title()
-  if next != @puzzle { @history.record(@puzzle) }
+  if next != @puzzle {
+    @history.record(@puzzle)
+    count_edits(1)
+  }
+
   save(next)
 }
 

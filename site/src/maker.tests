@@ -1,9 +1,10 @@
 import random
 import test_tabs { BrowserTab, css, open_tab }
 
+import ./examples { usual_excuse }
 import ./helpers {
-  drawn_on, finding, my_puzzles, open_maker, open_slow_tab, place, refusal, replace_draft,
-  run_check,
+  drawn_on, finding, my_puzzles, open_draft, open_maker, open_slow_tab, place, refusal,
+  replace_draft, run_check,
 }
 
 with test_tabs
@@ -38,6 +39,8 @@ test "a title that's empty or too long is refused, and changes nothing" {
   tab.type("Title", bad)
   expect refusal(tab) == "A title has 1 to 40 characters." and tab.value("Title") == bad
   tab.press("tab")
+  expect tab.value("Title") == bad
+  tab.click("Undo")
   expect tab.value("Title") == "The usual excuse" and tab.is_disabled("Undo")
   tab.type("Title", "é".repeat(40))
   tab.press("tab")
@@ -66,6 +69,27 @@ test "a refused title stays to be mended, and nothing can be kept meanwhile" {
   tab.click("Undo")
   expect tab.value("Title") == mended and drawn_on(tab, "homework") == "b3"
   expect refusal(tab) == "" and finding(tab) == "Par is 4."
+}
+
+test "a refused title outlasts Redo and another tab's edit, unless Redo brings a title" {
+  set_time_limit(120s)
+  tab = open_slow_tab("/")
+  open_maker(tab)
+  place(tab, "dog", "e2")
+  tab.type("Title", "Mine")
+  for _ in 0..2 { tab.click("Undo") }
+  tab.type("Title", long_title)
+  tab.click("Redo")
+  expect tab.value("Title") == long_title and drawn_on(tab, "dog") == "e2"
+  tab.click("Redo")
+  expect tab.value("Title") == "Mine"
+
+  tab.type("Title", long_title)
+  place(tab, "dog", "e3")
+  open_draft(tab, "Theirs", usual_excuse())
+  expect tab.value("Title") == long_title
+  tab.click("Undo")
+  expect tab.value("Title") == "Theirs" and drawn_on(tab, "dog") == "d1" and tab.is_disabled("Undo")
 }
 
 type Step = type(Text) | move_homework | check | undo | copy_level | leave | reload

@@ -106,6 +106,7 @@ fn begin(level: Level) {
 
 fn show(screen: Screen) {
   if screen != @showing { Window.scroll("html", 0, 0) }
+  if screen != :maker { draft.close() }
   @showing = screen
   @overlay = none
 }

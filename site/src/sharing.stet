@@ -4,6 +4,7 @@ import icons { Icon }
 import widgets/toasts
 
 import ./game
+import ./layout { NewTitle }
 import ./levels { Level }
 import ./links { shared_for, write_code }
 import ./shelf
@@ -28,9 +29,13 @@ pub view CopyLink(level: Level?) {
 
 pub view Keep(level: Level?) {
   fn keep() {
-    if level is some(chosen) and chosen.origin is :homemade(solved) {
-      shelf.keep(chosen.title, solved, game.best_win)
-    }
+    chosen = level else return
+    :homemade(solved) = chosen.origin else return
+    if NewTitle.of(chosen.title) is some(title) { return shelf.keep(title, solved, game.best_win) }
+
+    // Only a puzzle from an older link or card can be in play without a name.
+    advice = "To keep this puzzle, copy it in the maker and name it."
+    toasts.show("A title can't be only white space. {advice}", kind: :error, duration: 15s)
   }
 
   <button disabled={level is none} on.click={keep()}><Icon name={icons.bookmark}/>"Keep"</button>
