@@ -3,7 +3,8 @@ import sim
 import test_tabs { BrowserTab, css, open_tab, wait }
 
 import ./helpers {
-  choose_level, link_to, my_puzzles, open_maker, open_slow_tab, place, run_check, win,
+  choose_level, delete_puzzle, link_to, my_puzzles, open_maker, open_slow_tab, place, run_check,
+  win,
 }
 import ./levels { term }
 
@@ -77,6 +78,21 @@ test "a Keep that works doesn't warn for a moment because the one before it fail
   tab.set_storage_full(false)
   sim.always(() => warnings(tab) == 0, () => tab.click("Keep"))
   expect tab.is_visible(said_kept)
+}
+
+test "a puzzle that's deleted isn't said to be kept, whether or not it was saved" {
+  set_time_limit(120s)
+  is_full = each(true, false)
+  tab = open_slow_tab("/")
+  open_maker(tab)
+  expect run_check(tab) == "Par is 3."
+  tab.set_storage_full(is_full)
+  tab.click("Keep")
+  expect tab.is_visible(said_kept) == not is_full
+  delete_puzzle(tab, "The usual excuse")
+  expect my_puzzles(tab).is_empty() and not tab.is_visible(said_kept)
+  tab.set_storage_full(false)
+  sim.always(() => not tab.is_visible(said_kept), () => wait(1m))
 }
 
 test "the draft warns when it starts to fail, and a save that works takes the warning back" {
