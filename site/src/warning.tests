@@ -2,10 +2,12 @@ import random
 import sim
 import test_tabs { BrowserTab, css, open_tab, wait }
 
+import ./examples { usual_excuse }
 import ./helpers {
   choose_level, delete_puzzle, link_to, my_puzzles, open_maker, open_slow_tab, place, run_check,
   win,
 }
+import ./keeping { key_for }
 import ./levels { term }
 
 with test_tabs
@@ -170,6 +172,39 @@ test "whatever came before, a Keep or a new result gets one warning if it can't 
       if is_full and (save == :keep or (save != :delete and results(tab) != before)) {
         expect warnings(tab) == 1
       }
+    }
+  }
+}
+
+test "whenever the page says that it's kept, the last Keep is saved and still listed" {
+  set_time_limit(240s)
+  var rng = random.new(each(1..=3))
+  tab = open_slow_tab("/")
+  var last_kept: (Text, Text) = ("", "")
+  for at in 0..16 {
+    layout = if rng.below(2) == 0 { doggy_bag } else { usual_excuse() }
+    file = "puzzles/{key_for(layout)}"
+    is_full = rng.below(2) == 0
+    if rng.below(5) == 0 {
+      tab.set_storage_full(false)
+      tab.store_file(file, none)
+    } else if rng.below(3) == 0 and my_puzzles(tab).first() is some(line) {
+      tab.set_storage_full(is_full)
+      delete_puzzle(tab, line.cut_text(" | ").0)
+    } else {
+      title = "No. {at}."
+      tab.visit(link_to(title, layout))
+      wait(200ms)
+      tab.set_storage_full(is_full)
+      tab.click("Keep")
+      last_kept = (title, file)
+      expect tab.is_visible(said_kept) == not is_full
+    }
+
+    if tab.is_visible(said_kept) {
+      (title, its_file) = copy last_kept
+      expect tab.stored_file(its_file) is some(found) and found.text().contains(title)
+      expect my_puzzles(tab).any(line => line.starts_with(title))
     }
   }
 }
