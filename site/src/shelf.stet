@@ -1,4 +1,5 @@
 // My puzzles. Each is stored by itself, so that two tabs can't lose each other's.
+import runs
 import storage
 import widgets/dialog
 import widgets/toasts
@@ -30,7 +31,7 @@ pub action keep(title: NewTitle, solved: Solved, best_win: Attempt?) {
   if best_win is some(win) { kept.record(win) }
   @saved.set(key, kept)
   warn_if_still_failing()
-  announce_when_saved()
+  announce_if_saved(solved.layout)
 }
 
 // Waits until the latest change has been saved, or has failed to be. `has_failed` can't say when
@@ -51,11 +52,18 @@ action warn_if_still_failing() {
   warning.report(:puzzles, @saved.has_failed)
 }
 
-action announce_when_saved() {
+// The message goes at the next Keep, or as soon as its puzzle is deleted. Only a toast with a
+// button can be taken back.
+action announce_if_saved(layout: Layout) {
   restart if running
 
-  await until @saved.is_saved
-  toasts.show("It's kept under My puzzles.", kind: :success)
+  await wait_for_save()
+  if not @saved.is_saved or not has(layout) { return }
+  text = "It's kept under My puzzles."
+  await runs.race(
+    () => { _ = await toasts.show_with_button(text, "OK", kind: :success, duration: 5s) },
+    () => { await until not has(layout) },
+  )
 }
 
 // This does nothing for a puzzle that isn't kept.
