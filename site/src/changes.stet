@@ -2,7 +2,9 @@
 import ./chart { Arrow }
 import ./homes { Home }
 import ./house { Tile }
-import ./layout { Fault, Layout, Spot, Title, max_arrows, may_start_on, misfit, same_meals_are_as_deep }
+import ./layout {
+  Fault, Layout, Spot, Title, max_arrows, may_start_on, misfit, same_meals_are_as_deep,
+}
 import ./narration { sentence, the }
 import ./things { Thing }
 

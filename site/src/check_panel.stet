@@ -1,4 +1,5 @@
-// The maker's Check button, its verdict, and what can be done with a puzzle that has a par and a title.
+// The maker's Check button, its verdict, and what can be done with a puzzle that has a par and a
+// title.
 import icons { Icon }
 
 import ./checking { Finding, examine }

@@ -61,7 +61,9 @@ action announce_if_saved(layout: Layout) {
   if not @saved.is_saved or not has(layout) { return }
   text = "It's kept under My puzzles."
   await runs.race(
-    () => { _ = await toasts.show_with_button(text, "OK", kind: :success, duration: 5s) },
+    () => {
+      _ = await toasts.show_with_button(text, "OK", kind: :success, duration: 5s)
+    },
     () => { await until not has(layout) },
   )
 }
