@@ -1,26 +1,24 @@
-import test_tabs { BrowserTab, css, open_blank_tab, open_tab, wait }
+import test_tabs { css, open_blank_tab, open_tab, wait }
 
 import ./examples { circle, full_house }
 import ./helpers {
-  add_arrow, choose_level, drawn_tiles, finding, follow_hints, heading, make_puzzle, open_draft,
-  open_maker, pick_up, place, play_draft, reverse_arrows, run_check, tally, drawn_on, in_tray,
-  is_drawn_swallowed, story, switch_of, replace_draft,
+  add_arrow, check_draft, choose_level, drawn_on, drawn_tiles, finding, follow_hints, hand_in,
+  heading, in_tray, is_drawn_swallowed, make_puzzle, open_draft, open_maker, pick_up, place,
+  replace_draft, reverse_arrows, run_check, story, switch_of, tally, usable_buttons,
 }
 
 with test_tabs
 
 const unchecked = "Not checked yet."
 
-fn can_be_used(tab: BrowserTab) -> Bool { tab.count(css(".uses button:enabled")) > 0 }
-
 test "Check gives the par, and a puzzle that can't be won can't be used" {
   set_time_limit(120s)
   tab = open_tab("/")
   open_maker(tab)
-  expect not can_be_used(tab)
-  expect run_check(tab) == "Par is 3." and can_be_used(tab)
+  expect usable_buttons(tab).is_empty()
+  expect run_check(tab) == "Par is 3." and usable_buttons(tab) == ["Play", "Keep", "Copy link"]
   place(tab, "homework", "b3")
-  expect finding(tab) == unchecked and not can_be_used(tab)
+  expect finding(tab) == unchecked and usable_buttons(tab).is_empty()
   expect run_check(tab) == "Par is 4."
   tab.click("Play")
   reverse_arrows(tab, [1, 2, 2, 2])
@@ -30,7 +28,7 @@ test "Check gives the par, and a puzzle that can't be won can't be used" {
   tab.click("Undo")
   expect finding(tab) == unchecked
   place(tab, "dog", "e2")
-  expect run_check(tab) == "This puzzle can't be won." and not can_be_used(tab)
+  expect run_check(tab) == "This puzzle can't be won." and usable_buttons(tab).is_empty()
 }
 
 test "the verdict outlasts a new title and a refusal, and no other edit" {
@@ -52,7 +50,7 @@ test "the verdict outlasts a new title and a refusal, and no other edit" {
     else => open_draft(tab, "From another tab", full_house())
   }
 
-  expect not finding(tab).starts_with("Par") and not can_be_used(tab)
+  expect not finding(tab).starts_with("Par") and usable_buttons(tab).is_empty()
 }
 
 test "a circle is played as a level is, and can't be checked while a thing is waiting" {
@@ -76,7 +74,8 @@ test "a circle is played as a level is, and can't be checked while a thing is wa
 test "hints win a homemade puzzle at par, and a level with its title is left alone" {
   set_time_limit(120s)
   tab = open_tab("/")
-  play_draft(tab, "The final exam", circle())
+  check_draft(tab, "The final exam", circle())
+  tab.click("Play")
   follow_hints(tab)
   expect tab.is_visible("5 reversals, and par is 5.")
   tab.click("Next")
@@ -94,7 +93,8 @@ test "on a phone, each of nine arrows can be read and tapped" {
   tab.resize(360, 740)
   tab.visit("/")
   tab.set_frame_rate(4)
-  play_draft(tab, "W".repeat(40), full_house())
+  check_draft(tab, "W".repeat(40), full_house())
+  tab.click("Play")
   expect tab.is_visible("Par is 6") and not tab.overflows_horizontally(css("html"))
   targets = tab.bounding_boxes(css(".arrow .target"))
   expect targets.size == 9 and targets.all(box => box.width >= 40.0 and box.height >= 38.0)
@@ -124,7 +124,7 @@ test "an edit stops a check, and no verdict comes later" {
   place(tab, "homework", "e3")
   expect finding(tab) == unchecked
   wait(1m)
-  expect finding(tab) == unchecked and not can_be_used(tab)
+  expect finding(tab) == unchecked and usable_buttons(tab).is_empty()
   expect run_check(tab) == "Par is 6."
 }
 
@@ -132,7 +132,7 @@ test "a puzzle that's too big to check isn't called unwinnable, and can't be use
   set_time_limit(300s)
   tab = open_tab("/")
   open_draft(tab, "Too big", full_house(homework: "f4"))
-  expect run_check(tab) == "This puzzle is too big to check." and not can_be_used(tab)
+  expect run_check(tab) == "This puzzle is too big to check." and usable_buttons(tab).is_empty()
 }
 
 test "homework that starts inside the dog on the mat isn't handed in until it's out" {
@@ -189,13 +189,12 @@ test "a meal is carried onto a puddle, and once it's switched off there's no che
   reverse_arrows(tab, [3])
   expect drawn_on(tab, "vacuum") == "d3" and not is_drawn_swallowed(tab, "vacuum")
   expect drawn_on(tab, "dog") == "c3"
-  for number in [3, 3, 2, 2, 3, 2, 2, 1] { tab.press("{number}") }
-  wait(2s)
+  hand_in(tab, [3, 3, 2, 2, 3, 2, 2, 1])
   expect tab.is_visible("9 reversals, and par is 9.")
   tab.click(css("dialog button", text: "Back to the maker"))
   expect finding(tab) == "Par is 9."
   tab.click(switch_of(3))
-  expect finding(tab) == "Place everything, and then check." and not can_be_used(tab)
+  expect finding(tab) == "Place everything, and then check." and usable_buttons(tab).is_empty()
   expect in_tray(tab, "vacuum") == "waiting" and tab.is_disabled("Check")
   place(tab, "vacuum", "a3")
   expect tab.is_enabled("Check")

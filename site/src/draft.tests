@@ -1,7 +1,7 @@
 import json
 import test_tabs { css, open_tab, wait }
 
-import ./examples { usual_excuse }
+import ./examples { usual_excuse, usual_tiles }
 import ./helpers {
   choose_level, drawn_on, drawn_tiles, finding, open_draft, open_maker, place, question,
   replace_draft, reverse_arrows, run_check, tally,
@@ -9,7 +9,6 @@ import ./helpers {
 
 with test_tabs
 
-const usual_tiles = "homework b2, dog d1, vacuum a3, sock d3"
 const doggy_bag_tiles = "homework d3, dog c3, vacuum b1, sock c1"
 
 test "the maker opens on the start of the puzzle in play, and after that on the draft" {

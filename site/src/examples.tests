@@ -1,4 +1,4 @@
-// The puzzles of the ticket's cases, which several files' tests share.
+// Puzzles that several files' tests share.
 import ./homes { Home }
 import ./layout { Layout, layout_of }
 import ./position { Position }
@@ -12,14 +12,26 @@ pub fn layout_in(home: Home, places: Str, more_arrows: [Str]) -> Layout {
   )
 }
 
+// The first level, whose par is 3, with the homework or the dog moved if need be.
 pub fn usual_excuse(homework: Str = "b2", dog: Str = "d1") -> Layout {
   layout_in(:cottage, "homework {homework}, dog {dog}, vacuum a3, sock d3", [])
 }
 
+// How `drawn_tiles` reads the start of the first level.
+pub const usual_tiles = "homework b2, dog d1, vacuum a3, sock d3"
+
+// The third level. Arrows 3, 1, 2, 2 win it at par, and 3, 3, 3, 1, 3 in one more.
+pub fn doggy_bag() -> Layout {
+  layout_in(:cottage, "homework d3, dog c3, vacuum b1, sock c1", ["vacuum > dog"])
+}
+
+// The dog, the vacuum and the sock eat each other in a circle. Its par is 5.
 pub fn circle() -> Layout {
   layout_in(:cottage, "homework a2, dog b1, vacuum c2, sock d1", ["dog > vacuum", "sock > dog"])
 }
 
+// All eight things and nine arrows. Its par is 6, but with the homework on f4 it's too big to
+// check.
 pub fn full_house(homework: Str = "e3") -> Layout {
   others = "dog d3, vacuum d2, sock b3, cat d4, sandwich b4, duck a3, grandpa c2"
   layout_in(:manor, "homework {homework}, {others}", [

@@ -1,13 +1,12 @@
 import test_tabs { css, open_blank_tab, open_tab }
 
+import ./examples { usual_tiles }
 import ./helpers {
   drawn_on, drawn_tiles, in_tray, is_drawn_swallowed, open_maker, pick_up, place, refusal,
   switch_of, switched_on,
 }
 
 with test_tabs
-
-const usual_tiles = "homework b2, dog d1, vacuum a3, sock d3"
 
 test "a thing is moved from the tray or from the floor, and a guest can come and go" {
   tab = open_tab("/")

@@ -96,11 +96,11 @@ test "Enter and Space reverse the arrow that has the focus" {
   expect tally(tab) == "2 reversals" and tab.is_focused("Reverse: Dog eats Homework")
 }
 
-const doggy_bag = term[2]
-const cottage_routes = Routes(doggy_bag.home)
+const third_level = term[2]
+const cottage_routes = Routes(third_level.home)
 
 fn replay(links: [Size]) -> Position {
-  var position = copy doggy_bag.start
+  var position = copy third_level.start
   for link in links { position = position.after(cottage_routes, link) }
   position
 }
@@ -109,7 +109,7 @@ fn replay(links: [Size]) -> Position {
 type Versions { all: List<List<Size>> = [[]], now: Size = 0 }
 
 fn Versions.links(self) -> List<Size> { @all[@now] }
-fn Versions.is_won(self) -> Bool { replay(@links()).is_won(doggy_bag.home) }
+fn Versions.is_won(self) -> Bool { replay(@links()).is_won(third_level.home) }
 
 fn Versions.add(edit self, links: List<Size>) {
   @all = @all[..@now + 1] + [links]

@@ -7,12 +7,39 @@ import ./layout { Layout, Puzzle, Title }
 import ./links { write_code }
 import ./things { Thing }
 
+// Opens a tab, and gives its link time to be checked. Every frame of an animation has to be run, so
+// this tab only draws four a second, which makes a test much quicker.
+pub fn open_quick_tab(address: Str, browser: Str = "tab") -> BrowserTab {
+  tab = open_tab(address, browser: browser)
+  tab.set_frame_rate(4)
+  wait(1s)
+  tab
+}
+
 // Clicks the arrows that have these numbers on the chalkboard, and lets each move play out.
 pub fn reverse_arrows(tab: BrowserTab, numbers: [Int]) {
   for number in numbers {
     tab.click(css(".arrow[data-number='{number}']"))
     wait(1s)
   }
+}
+
+// Presses these arrows' keys, and doesn't wait for the moves to play out.
+pub fn press_arrows(tab: BrowserTab, numbers: [Int]) {
+  for number in numbers { tab.press("{number}") }
+}
+
+// Wins by these arrows, and leaves the teacher's verdict up.
+pub fn hand_in(tab: BrowserTab, numbers: [Int]) {
+  press_arrows(tab, numbers)
+  wait(2s)
+  expect tab.is_visible("Handed in!")
+}
+
+// Wins by these arrows, and closes the verdict.
+pub fn win(tab: BrowserTab, numbers: [Int]) {
+  hand_in(tab, numbers)
+  tab.press("escape")
 }
 
 // The name of the tile that a thing is drawn on, such as "b2".
@@ -102,6 +129,9 @@ pub fn story(tab: BrowserTab) -> Text { tab.texts(css(".desk .story")).join("") 
 pub fn make_puzzle(tab: BrowserTab, layout: Layout) {
   open_maker(tab)
   tab.click(layout.home.title)
+
+  // A tile that's taken is refused, and the copy has things where `circle` and `full_house` want
+  // others. So these three first go to tiles that are free in both of those puzzles.
   place(tab, "dog", "c3")
   place(tab, "vacuum", "e2")
   place(tab, "sock", "c1")
@@ -126,11 +156,14 @@ pub fn run_check(tab: BrowserTab) -> Text {
   finding(tab)
 }
 
-pub fn play_draft(tab: BrowserTab, title: Title, layout: Layout) {
+// Leaves the maker open on this puzzle, ready to be played or kept.
+pub fn check_draft(tab: BrowserTab, title: Title, layout: Layout) {
   open_draft(tab, title, layout)
   expect run_check(tab).starts_with("Par is")
-  tab.click("Play")
 }
+
+// Those of the maker's Play, Keep and Copy link that can be pressed.
+pub fn usable_buttons(tab: BrowserTab) -> List<Text> { tab.texts(css(".uses button:enabled")) }
 
 // The address that Copy link gives, without the site's name.
 pub fn copy_link(tab: BrowserTab) -> Text {
@@ -168,26 +201,6 @@ pub fn my_puzzles(tab: BrowserTab) -> List<Text> {
 
   tab.click("Close")
   lines
-}
-
-pub fn keep_draft(tab: BrowserTab, title: Title, layout: Layout) {
-  open_draft(tab, title, layout)
-  expect run_check(tab).starts_with("Par is")
-  tab.click("Keep")
-}
-
-pub fn win(tab: BrowserTab, numbers: [Int]) {
-  for number in numbers { tab.press("{number}") }
-  wait(2s)
-  expect tab.is_visible("Handed in!")
-  tab.press("escape")
-}
-
-pub fn open_slow_tab(address: Str) -> BrowserTab {
-  tab = open_tab(address)
-  tab.set_frame_rate(4)
-  wait(1s)
-  tab
 }
 
 pub fn delete_puzzle(tab: BrowserTab, title: Str) {

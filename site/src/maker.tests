@@ -1,10 +1,10 @@
 import random
-import test_tabs { BrowserTab, css, open_tab }
+import test_tabs { css, open_tab }
 
 import ./examples { usual_excuse }
 import ./helpers {
-  drawn_on, finding, my_puzzles, open_draft, open_maker, open_slow_tab, place, refusal,
-  replace_draft, run_check,
+  drawn_on, finding, my_puzzles, open_draft, open_maker, open_quick_tab, place, refusal,
+  replace_draft, run_check, usable_buttons,
 }
 
 with test_tabs
@@ -12,8 +12,6 @@ with test_tabs
 const long_title = "The dog and the vacuum go for a very long walk"
 const wrong_length = "A title has 1 to 40 characters."
 const only_spaces = "A title can't be only white space."
-
-fn usable_buttons(tab: BrowserTab) -> List<Text> { tab.texts(css(".uses button:enabled")) }
 
 test "a title is saved as it's typed, and a run of typing is one step" {
   tab = open_tab("/")
@@ -49,7 +47,7 @@ test "a title that's empty or too long is refused, and changes nothing" {
 
 test "a refused title stays to be mended, and nothing can be kept meanwhile" {
   set_time_limit(180s)
-  tab = open_slow_tab("/")
+  tab = open_quick_tab("/")
   open_maker(tab)
   expect run_check(tab) == "Par is 3."
   tab.type("Title", long_title)
@@ -73,7 +71,7 @@ test "a refused title stays to be mended, and nothing can be kept meanwhile" {
 
 test "a refused title outlasts Redo and another tab's edit, unless Redo brings a title" {
   set_time_limit(120s)
-  tab = open_slow_tab("/")
+  tab = open_quick_tab("/")
   open_maker(tab)
   place(tab, "dog", "e2")
   tab.type("Title", "Mine")
@@ -145,7 +143,7 @@ test "the title field agrees with a plain list of what the maker has shown" {
     random_steps(2),
     random_steps(3),
   )
-  tab = open_slow_tab("/")
+  tab = open_quick_tab("/")
   open_maker(tab)
   var model = Versions {}
   for step in steps {

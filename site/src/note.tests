@@ -1,8 +1,8 @@
 import test_tabs { css, open_tab }
 
-import ./examples { food_chain, usual_excuse, with_eaten }
 import ./events { opening_events }
-import ./helpers { play_draft, reverse_arrows, tally }
+import ./examples { food_chain, usual_excuse, with_eaten }
+import ./helpers { check_draft, reverse_arrows, tally }
 import ./levels { term }
 
 test "the note tells what has happened, and forgets what's undone" with test_tabs {
@@ -43,7 +43,8 @@ expect term.all(level => opening_events(level.start).is_empty())
 test "the note keeps its opening meals through Undo and starting over" with test_tabs {
   set_time_limit(120s)
   tab = open_tab("/")
-  play_draft(tab, "Sockless", with_eaten(usual_excuse(), [2]))
+  check_draft(tab, "Sockless", with_eaten(usual_excuse(), [2]))
+  tab.click("Play")
   at_first = "I can explain. The vacuum ate the sock."
   for way_back in ["Undo", "Start over"] {
     reverse_arrows(tab, [2])

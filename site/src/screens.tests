@@ -3,8 +3,8 @@ import test_tabs { BrowserTab, css, open_tab, wait }
 import ./chart { Arrow }
 import ./examples { circle, full_house, usual_excuse, with_eaten }
 import ./helpers {
-  chalked_arrows, choose_level, copy_link, drawn_tiles, heading, link_to, open_draft, place,
-  reverse_arrows, run_check, tally,
+  chalked_arrows, choose_level, copy_link, drawn_tiles, heading, link_to, open_draft,
+  open_quick_tab, place, reverse_arrows, run_check, tally,
 }
 import ./layout { Layout }
 
@@ -13,12 +13,6 @@ with test_tabs
 const odd_title = "Zoë's <b>50% & #1?"
 const first_day = "Week 1, Monday The usual excuse"
 const checking_words = "Checking that this puzzle can be won…"
-
-fn tab_at(link: Str, browser: Str = "tab") -> BrowserTab {
-  tab = open_tab(link, browser: browser)
-  wait(1s)
-  tab
-}
 
 fn notice(tab: BrowserTab) -> Text { tab.texts(css(".toast")).join("") }
 
@@ -30,7 +24,7 @@ test "a link opens the same puzzle in another browser, unless it's cut short" {
   mine.type("Title", odd_title)
   link = copy_link(mine)
 
-  theirs = tab_at(link, browser: "friend")
+  theirs = open_quick_tab(link, browser: "friend")
   expect heading(theirs) == "Homemade {odd_title}" and theirs.is_visible("Par is 5")
   expect drawn_tiles(theirs) == "homework a2, dog b1, vacuum c2, sock d1"
   expect chalked_arrows(theirs)
@@ -39,13 +33,13 @@ test "a link opens the same puzzle in another browser, unless it's cut short" {
   reverse_arrows(theirs, [1])
   expect copy_link(theirs) == link
 
-  cut = tab_at(link[..link.size - 1], browser: "stranger")
+  cut = open_quick_tab(link[..link.size - 1], browser: "stranger")
   expect notice(cut).contains("That link is cut short") and heading(cut) == first_day
 }
 
 test "a link opens again on a reload, at its start, until another puzzle is picked" {
   set_time_limit(120s)
-  tab = tab_at(link_to("The usual excuse", circle()))
+  tab = open_quick_tab(link_to("The usual excuse", circle()))
   reverse_arrows(tab, [4])
   tab.click("Back to the maker")
   place(tab, "dog", "e3")
@@ -78,7 +72,7 @@ test "a link that breaks a rule or gets no par gives a notice and the usual leve
 
 test "a link that's too big to check isn't opened" {
   set_time_limit(300s)
-  tab = tab_at(link_to("Too big", full_house(homework: "f4")))
+  tab = open_quick_tab(link_to("Too big", full_house(homework: "f4")))
   expect notice(tab).contains("too big to check") and heading(tab) == first_day
 }
 
@@ -122,7 +116,7 @@ test "a pop quiz's link opens the same quiz" {
   expect not mine.is_visible("Copy link")
   mine.click("Levels")
   mine.click("Take a pop quiz")
-  theirs = tab_at(copy_link(mine), browser: "friend")
+  theirs = open_quick_tab(copy_link(mine), browser: "friend")
   expect heading(theirs) == heading(mine) and heading(mine).starts_with("Pop quiz no. ")
   expect drawn_tiles(theirs) == drawn_tiles(mine) and chalked_arrows(theirs) == chalked_arrows(mine)
   expect theirs.texts(css(".tally")) == mine.texts(css(".tally"))

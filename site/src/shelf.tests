@@ -1,25 +1,24 @@
 import json
 import random
-import test_tabs { BrowserTab, css, open_tab, wait }
+import test_tabs { css, wait }
 
-import ./examples { circle, usual_excuse }
+import ./examples { circle, doggy_bag, usual_excuse, usual_tiles }
 import ./helpers {
-  choose_level, copy_link, drawn_tiles, heading, link_to, open_draft, open_maker, refusal, place,
-  replace_draft, run_check, switch_of, switched_on, delete_puzzle, keep_draft, my_puzzles,
-  open_slow_tab, win,
+  check_draft, choose_level, copy_link, delete_puzzle, drawn_tiles, hand_in, heading, link_to,
+  my_puzzles, open_maker, open_quick_tab, place, press_arrows, refusal, replace_draft, run_check,
+  switch_of, switched_on, win,
 }
 import ./layout { Layout, Puzzle }
-import ./levels { term }
 
 with test_tabs
 
 const at_par = [4, 1, 2, 2, 2]
-const usual_tiles = "homework b2, dog d1, vacuum a3, sock d3"
 
 test "a kept puzzle has a result of its own, and keeping it again only renames it" {
   set_time_limit(180s)
-  tab = open_slow_tab("/")
-  keep_draft(tab, "The final exam", circle())
+  tab = open_quick_tab("/")
+  check_draft(tab, "The final exam", circle())
+  tab.click("Keep")
   expect tab.is_visible("It's kept under My puzzles.")
     and my_puzzles(tab) == ["The final exam | Par 5"]
   tab.click("Play")
@@ -32,9 +31,11 @@ test "a kept puzzle has a result of its own, and keeping it again only renames i
   tab.click(css(".week:not(.mine) strong", text: "The final exam"))
   expect heading(tab) == "Week 3, Friday The final exam" and tab.is_visible("Par is 9")
 
-  keep_draft(tab, "Round and round", circle())
+  check_draft(tab, "Round and round", circle())
+  tab.click("Keep")
   expect my_puzzles(tab) == ["Round and round | Best 5, par 5 | A+"]
-  keep_draft(tab, "Round and round", usual_excuse(homework: "b3"))
+  check_draft(tab, "Round and round", usual_excuse(homework: "b3"))
+  tab.click("Keep")
   expect my_puzzles(tab).sorted()
     == ["Round and round | Best 5, par 5 | A+", "Round and round | Par 4"]
   tab.click("Play")
@@ -45,7 +46,7 @@ test "a kept puzzle has a result of its own, and keeping it again only renames i
 
 test "a friend's puzzle is only saved when it's kept, and a win on the screen counts" {
   set_time_limit(120s)
-  tab = open_slow_tab(link_to("From Zoë", circle()))
+  tab = open_quick_tab(link_to("From Zoë", circle()))
   win(tab, at_par)
   expect my_puzzles(tab).is_empty()
   tab.click("Keep")
@@ -58,7 +59,7 @@ test "a friend's puzzle is only saved when it's kept, and a win on the screen co
 
 test "an undone win that Delete has forgotten doesn't count, until Redo brings it back" {
   set_time_limit(120s)
-  tab = open_slow_tab(link_to("Circle", circle()))
+  tab = open_quick_tab(link_to("Circle", circle()))
   win(tab, at_par)
   tab.click("Undo")
   tab.click("Keep")
@@ -72,13 +73,12 @@ test "an undone win that Delete has forgotten doesn't count, until Redo brings i
 
 test "Keep counts the best win since the puzzle came into play, until it's deleted" {
   set_time_limit(180s)
-  tab = open_slow_tab("/")
+  tab = open_quick_tab("/")
   choose_level(tab, "Doggy bag")
   open_maker(tab)
   expect run_check(tab) == "Par is 4."
   tab.click("Play")
-  for number in [3, 1, 2, 2] { tab.press("{number}") }
-  wait(2s)
+  hand_in(tab, [3, 1, 2, 2])
   tab.click("Try again")
   win(tab, [3, 3, 3, 1, 3])
   expect my_puzzles(tab).is_empty()
@@ -93,7 +93,7 @@ test "Keep counts the best win since the puzzle came into play, until it's delet
 
 test "a win outlasts Undo, the maker and a new title, and counts for no other puzzle" {
   set_time_limit(180s)
-  tab = open_slow_tab("/")
+  tab = open_quick_tab("/")
   open_maker(tab)
   expect run_check(tab) == "Par is 3."
   tab.click("Play")
@@ -113,12 +113,13 @@ test "a win outlasts Undo, the maker and a new title, and counts for no other pu
 
 test "playing another puzzle, or a reload, forgets a win that was never kept" {
   set_time_limit(120s)
-  tab = open_slow_tab(link_to("The usual excuse", usual_excuse()))
+  tab = open_quick_tab(link_to("The usual excuse", usual_excuse()))
   win(tab, [1, 2, 2])
   tab.click("Undo")
   if each(true, false) { choose_level(tab, "Doggy bag") } else { tab.reload() }
   wait(1s)
-  keep_draft(tab, "The usual excuse", usual_excuse())
+  check_draft(tab, "The usual excuse", usual_excuse())
+  tab.click("Keep")
   expect my_puzzles(tab) == ["The usual excuse | Par 3"]
 }
 
@@ -171,8 +172,8 @@ test "a kept puzzle's result agrees with a plain list of its wins" {
     random_steps(2),
     random_steps(3),
   )
-  layout = term[2].puzzle().layout
-  tab = open_slow_tab(link_to("Mine", layout))
+  layout = doggy_bag()
+  tab = open_quick_tab(link_to("Mine", layout))
   var model = Wins {}
   for at, step in steps {
     if step is :delete | :delete_in_another_tab and model.on_card is none { continue }
@@ -204,11 +205,12 @@ test "a kept puzzle's result agrees with a plain list of its wins" {
 
 test "a level and an exact copy of it don't share a result, and older results still show" {
   set_time_limit(120s)
-  tab = open_slow_tab("/")
+  tab = open_quick_tab("/")
   marks = `{"best":{"Moving target":5}}`
   tab.store(:local, "marks", marks)
   win(tab, [1, 2, 2])
-  keep_draft(tab, "The usual excuse", usual_excuse())
+  check_draft(tab, "The usual excuse", usual_excuse())
+  tab.click("Keep")
   expect my_puzzles(tab) == ["The usual excuse | Par 3"]
   tab.click("Levels")
   expect tab.texts(css(".result")) == ["Best 3, par 3", "Best 5, par 4"]
@@ -216,7 +218,7 @@ test "a level and an exact copy of it don't share a result, and older results st
 
 test "picking a kept puzzle checks it again, and takes a link's place" {
   set_time_limit(120s)
-  tab = open_slow_tab(link_to("Linked", usual_excuse()))
+  tab = open_quick_tab(link_to("Linked", usual_excuse()))
   forged = Kept { puzzle: Puzzle { title: "Forged", layout: circle() }, par: 2 }
   tab.store_file("puzzles/{key_for(circle())}", json.encode(forged).bytes)
   tab.click("Levels")
@@ -227,9 +229,11 @@ test "picking a kept puzzle checks it again, and takes a link's place" {
 
 test "deleting asks first, and a later win doesn't bring the puzzle back" {
   set_time_limit(120s)
-  tab = open_slow_tab("/")
-  keep_draft(tab, "Other", usual_excuse())
-  keep_draft(tab, "Circle", circle())
+  tab = open_quick_tab("/")
+  check_draft(tab, "Other", usual_excuse())
+  tab.click("Keep")
+  check_draft(tab, "Circle", circle())
+  tab.click("Keep")
   tab.click("Play")
   for (answer, left) in [("Cancel", 2), ("Delete", 1)] {
     tab.click("Levels")
@@ -246,12 +250,12 @@ test "deleting asks first, and a later win doesn't bring the puzzle back" {
 
 test "two tabs that keep and win at the same time lose nothing" {
   set_time_limit(120s)
-  one = open_slow_tab(link_to("One", circle()))
-  other = open_slow_tab(link_to("Other", usual_excuse()))
+  one = open_quick_tab(link_to("One", circle()))
+  other = open_quick_tab(link_to("Other", usual_excuse()))
   one.click("Keep")
   other.click("Keep")
-  for number in [4, 1, 2, 2] { one.press("{number}") }
-  for number in [1, 2, 2] { other.press("{number}") }
+  press_arrows(one, [4, 1, 2, 2])
+  press_arrows(other, [1, 2, 2])
   one.press("2")
   for tab in [one, other] {
     tab.reload()
@@ -261,7 +265,7 @@ test "two tabs that keep and win at the same time lose nothing" {
 
 test "a puzzle that couldn't be saved isn't said to be kept" {
   set_time_limit(120s)
-  tab = open_slow_tab(link_to("Circle", circle()))
+  tab = open_quick_tab(link_to("Circle", circle()))
   tab.set_storage_full(true)
   tab.click("Keep")
   wait(1s)
@@ -274,8 +278,9 @@ test "a puzzle that couldn't be saved isn't said to be kept" {
 
 test "the switches are part of a kept puzzle and its link, and a tile that was given up isn't" {
   set_time_limit(180s)
-  tab = open_slow_tab("/")
-  keep_draft(tab, "The usual excuse", usual_excuse())
+  tab = open_quick_tab("/")
+  check_draft(tab, "The usual excuse", usual_excuse())
+  tab.click("Keep")
   tab.click("Play")
   win(tab, [1, 2, 2])
   tab.click("Back to the maker")
@@ -286,8 +291,7 @@ test "the switches are part of a kept puzzle and its link, and a tile that was g
   expect my_puzzles(tab).sorted() == both
   link = copy_link(tab)
 
-  friend = open_tab(link, browser: "friend")
-  wait(1s)
+  friend = open_quick_tab(link, browser: "friend")
   expect friend.is_visible("Sock is inside the vacuum")
   expect drawn_tiles(friend) == "homework b2, dog d1, vacuum a3, sock a3"
   open_maker(friend)
@@ -314,7 +318,7 @@ const old_link = "/#110.wTg6gmwtPrZQVGhlIHVzdWFsIGV4Y3VzZYNGENYWaGjA3rKiAlsCpIzA
 
 test "an old link, draft and kept puzzle are still one puzzle, with its result" {
   set_time_limit(120s)
-  tab = open_slow_tab("/")
+  tab = open_quick_tab("/")
   tab.store(:local, "draft", old_puzzle)
   tab.store_file("puzzles/{old_key}", concat([`{"puzzle":`, old_puzzle, `,"par":3,"best":3}`]))
   tab.visit(old_link)
@@ -339,7 +343,7 @@ const nameless_link = "/#92.wTg6gmwtPrZDICAgg0YQ1hZoaMDesqICWwKkjMBhW8AJa8D4AcCH
 
 test "an old link, draft and kept puzzle with a title of spaces open, and need a name to be kept" {
   set_time_limit(180s)
-  tab = open_slow_tab("/")
+  tab = open_quick_tab("/")
   nameless = old_puzzle.replace("The usual excuse", "   ")
   tab.store(:local, "draft", nameless)
   tab.store_file("puzzles/{old_key}", concat([`{"puzzle":`, nameless, `,"par":3,"best":3}`]))
@@ -367,7 +371,7 @@ test "an old link, draft and kept puzzle with a title of spaces open, and need a
 
 test "Keep in the game doesn't make a nameless card out of an old link" {
   set_time_limit(120s)
-  tab = open_slow_tab(nameless_link)
+  tab = open_quick_tab(nameless_link)
   tab.click("Keep")
   expect my_puzzles(tab).is_empty()
   expect tab.has_text(css(".toast"), "A title can't be only white space.")

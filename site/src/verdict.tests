@@ -1,18 +1,12 @@
-import test_tabs { BrowserTab, css, open_tab, wait }
+import test_tabs { css, open_tab, wait }
 
-import ./helpers { choose_level, heading, reverse_arrows, tally }
+import ./helpers { choose_level, hand_in, heading, open_quick_tab, reverse_arrows, tally }
 
 with test_tabs
 
-fn win_with(numbers: [Int]) -> BrowserTab {
-  tab = open_tab("/")
-  reverse_arrows(tab, numbers)
-  wait(1s)
-  tab
-}
-
 test "a win at par gets an A+, an excuse to copy, and the next day's homework" {
-  tab = win_with([1, 2, 2])
+  tab = open_quick_tab("/")
+  hand_in(tab, [1, 2, 2])
   expect tab.texts(css(".grade")) == ["A+"] and tab.is_visible("3 reversals, and par is 3.")
   tab.click("Copy excuse")
   expect tab.copied()
@@ -24,14 +18,16 @@ test "a win at par gets an A+, an excuse to copy, and the next day's homework" {
 }
 
 test "Try again goes back to the start" {
-  tab = win_with([1, 2, 2])
+  tab = open_quick_tab("/")
+  hand_in(tab, [1, 2, 2])
   expect tab.is_visible("Handed in!")
   tab.click("Try again")
   expect tally(tab) == "0 reversals" and not tab.is_visible("Handed in!")
 }
 
 test "with the verdict closed, there's still a way to go on" {
-  tab = win_with([1, 2, 2])
+  tab = open_quick_tab("/")
+  hand_in(tab, [1, 2, 2])
   tab.press("escape")
   tab.click("Go on")
   expect heading(tab) == "Week 1, Tuesday Moving target"

@@ -1,19 +1,17 @@
 import random
 import sim
-import test_tabs { BrowserTab, css, open_tab, wait }
+import test_tabs { BrowserTab, css, wait }
 
-import ./examples { usual_excuse }
+import ./examples { doggy_bag, usual_excuse }
 import ./helpers {
-  choose_level, delete_puzzle, link_to, my_puzzles, open_maker, open_slow_tab, place, run_check,
-  win,
+  choose_level, delete_puzzle, hand_in, link_to, my_puzzles, open_maker, open_quick_tab, place,
+  run_check, win,
 }
 import ./keeping { key_for }
-import ./levels { term }
 
 with test_tabs
 
 const said_kept = "It's kept under My puzzles."
-const doggy_bag = term[2].puzzle().layout
 
 // This counts Stet's own notices too.
 fn warnings(tab: BrowserTab) -> Int {
@@ -28,14 +26,13 @@ fn dismiss(tab: BrowserTab) {
 
 test "each win that can't be saved warns afresh, and warnings don't pile up" {
   set_time_limit(120s)
-  tab = open_slow_tab("/")
+  tab = open_quick_tab("/")
   tab.set_storage_full(true)
   win(tab, [1, 2, 2])
   expect warnings(tab) == 1
   dismiss(tab)
   choose_level(tab, "Doggy bag")
-  for number in [3, 3, 3, 1, 3] { tab.press("{number}") }
-  wait(2s)
+  hand_in(tab, [3, 3, 3, 1, 3])
   expect warnings(tab) == 1
   dismiss(tab)
   tab.click("Try again")
@@ -49,7 +46,7 @@ test "each win that can't be saved warns afresh, and warnings don't pile up" {
 
 test "each Keep that can't be saved warns afresh, until there's room" {
   set_time_limit(120s)
-  tab = open_slow_tab("/")
+  tab = open_quick_tab("/")
   open_maker(tab)
   expect run_check(tab) == "Par is 3."
   tab.set_storage_full(true)
@@ -73,7 +70,7 @@ test "each Keep that can't be saved warns afresh, until there's room" {
 
 test "a Keep that works doesn't warn for a moment because the one before it failed" {
   set_time_limit(120s)
-  tab = open_slow_tab(link_to("Mine", doggy_bag))
+  tab = open_quick_tab(link_to("Mine", doggy_bag()))
   tab.set_storage_full(true)
   tab.click("Keep")
   dismiss(tab)
@@ -85,7 +82,7 @@ test "a Keep that works doesn't warn for a moment because the one before it fail
 test "a puzzle that's deleted isn't said to be kept, whether or not it was saved" {
   set_time_limit(120s)
   is_full = each(true, false)
-  tab = open_slow_tab("/")
+  tab = open_quick_tab("/")
   open_maker(tab)
   expect run_check(tab) == "Par is 3."
   tab.set_storage_full(is_full)
@@ -99,7 +96,7 @@ test "a puzzle that's deleted isn't said to be kept, whether or not it was saved
 
 test "the draft warns when it starts to fail, and a save that works takes the warning back" {
   set_time_limit(120s)
-  tab = open_slow_tab("/")
+  tab = open_quick_tab("/")
   tab.set_storage_full(true)
   open_maker(tab)
   expect warnings(tab) == 1
@@ -117,7 +114,7 @@ type Save = level_win | puzzle_win | keep | delete | draft | sound
 fn make_save(tab: BrowserTab, save: Save, earlier_ones: Int) {
   moves: List<Int> = if earlier_ones == 0 { [3, 3, 3, 1, 3] } else { [3, 1, 2, 2] }
   if save is :puzzle_win | :keep {
-    tab.visit(link_to("{save.name} {earlier_ones}", doggy_bag))
+    tab.visit(link_to("{save.name} {earlier_ones}", doggy_bag()))
     wait(1s)
   }
 
@@ -156,7 +153,7 @@ fn results(tab: BrowserTab) -> List<Text> {
 test "whatever came before, a Keep or a new result gets one warning if it can't be saved" {
   set_time_limit(240s)
   var rng = random.new(each(1..=4))
-  tab = open_slow_tab("/")
+  tab = open_quick_tab("/")
   var done = List<Save>()
   for _ in 0..3 {
     var saves: List<Save> = copy Save.all
@@ -179,10 +176,10 @@ test "whatever came before, a Keep or a new result gets one warning if it can't 
 test "whenever the page says that it's kept, the last Keep is saved and still listed" {
   set_time_limit(240s)
   var rng = random.new(each(1..=3))
-  tab = open_slow_tab("/")
+  tab = open_quick_tab("/")
   var last_kept: (Text, Text) = ("", "")
   for at in 0..16 {
-    layout = if rng.below(2) == 0 { doggy_bag } else { usual_excuse() }
+    layout = if rng.below(2) == 0 { doggy_bag() } else { usual_excuse() }
     file = "puzzles/{key_for(layout)}"
     is_full = rng.below(2) == 0
     if rng.below(5) == 0 {
