@@ -1,5 +1,5 @@
 import json
-import test_tabs { css, open_tab, wait }
+import test_tabs { css, open_tab }
 
 import ./examples { usual_excuse, usual_tiles }
 import ./helpers {
@@ -44,14 +44,6 @@ test "in the maker, keys undo and redo edits, and leave the game alone" {
 
   tab.click("Back to the game")
   expect tally(tab) == "1 reversal"
-}
-
-test "a verdict doesn't come up over the maker" {
-  tab = open_tab("/")
-  reverse_arrows(tab, [1, 2, 2])
-  open_maker(tab)
-  wait(2s)
-  expect not tab.is_visible("Handed in!")
 }
 
 test "Undo doesn't erase what another tab did to the draft" {

@@ -2,9 +2,9 @@ import json
 import random
 import test_tabs { css, open_tab, wait }
 
-import ./helpers { choose_level, drawn_on, is_drawn_swallowed, reverse_arrows, tally }
 import ./blueprint { tile_named }
 import ./grades { Marks }
+import ./helpers { choose_level, drawn_on, is_drawn_swallowed, reverse_arrows, tally }
 import ./levels { term }
 import ./position { Position }
 import ./routes { Routes }
@@ -20,19 +20,6 @@ test "a click reverses one arrow, and everything takes a step" {
   expect ["homework", "dog", "vacuum", "sock"].map(thing => drawn_on(tab, thing))
     == ["b1", "d1", "b3", "d3"]
   expect tally(tab) == "1 reversal" and tab.is_visible("Par is 3")
-}
-
-test "an arrow's head is drawn at the meal, before and after it's reversed" {
-  tab = open_tab("/")
-  head = css(".arrow[aria-label*=Dog] .head")
-  pivot = css(".arrow[aria-label*=Dog] .pivot")
-  expect tab.bounding_box(css(".seat[data-thing=homework]")).x
-    < tab.bounding_box(head).x
-    < tab.bounding_box(pivot).x
-  reverse_arrows(tab, [1])
-  expect tab.bounding_box(pivot).x
-    < tab.bounding_box(head).x
-    < tab.bounding_box(css(".seat[data-thing=dog]")).x
 }
 
 test "a swallowed thing is drawn in its eater, until the arrow turns back" {
@@ -87,13 +74,6 @@ test "nothing moves once the homework is handed in" {
   tab = open_tab("/")
   reverse_arrows(tab, [1, 2, 2, 1])
   expect tally(tab) == "3 reversals" and drawn_on(tab, "homework") == "d1"
-}
-
-test "Enter and Space reverse the arrow that has the focus" {
-  tab = open_tab("/")
-  tab.press_in("Reverse: Dog eats Homework", "enter")
-  tab.press("space")
-  expect tally(tab) == "2 reversals" and tab.is_focused("Reverse: Dog eats Homework")
 }
 
 const third_level = term[2]

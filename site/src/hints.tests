@@ -1,6 +1,7 @@
 import test_tabs { css, open_tab, wait }
 
-import ./helpers { choose_level, follow_hints, reverse_arrows }
+import ./examples { circle }
+import ./helpers { check_draft, choose_level, follow_hints, heading, reverse_arrows }
 import ./levels { term }
 
 with test_tabs
@@ -68,4 +69,19 @@ test "a dead end that's too large to spot unasked is found by a hint" {
   tab.click("Hint")
   wait(2s)
   expect tab.is_visible(dead_end) and tab.count(css(".suggested")) == 0
+}
+
+test "hints win a homemade puzzle at par, and a level with its title is left alone" {
+  set_time_limit(120s)
+  tab = open_tab("/")
+  check_draft(tab, "The final exam", circle())
+  tab.click("Play")
+  follow_hints(tab)
+  expect tab.is_visible("5 reversals, and par is 5.")
+  tab.click("Next")
+  expect tab.is_visible("0 of 15 handed in, 0 at par")
+  expect tab.count(css(".assignment[aria-current=true]")) == 0
+  tab.click("Close")
+  choose_level(tab, "The final exam")
+  expect heading(tab) == "Week 3, Friday The final exam" and tab.is_visible("Par is 9")
 }

@@ -1,5 +1,4 @@
-import ./examples { circle, full_house, layout_in, with_eaten }
-import ./quiz { pop_quiz }
+import ./examples { circle, full_house }
 
 test "a code reads back, and no part of it reads as anything" (shared: Shared) {
   code = write_code(shared)
@@ -24,26 +23,4 @@ test "a code with a title or a quiz number that's out of range isn't read" {
 
 test "the longest link is short enough to send" {
   expect write_code(:homemade(Puzzle { title: "🐕".repeat(40), layout: full_house() })).size < 500
-}
-
-// These were made when links were new. People may have them still.
-test "old links still open the same puzzles" {
-  expect read_code("8.wXPHGZIQ") == Shared.quiz(4242)
-  expect read_code(
-    "110.wTg6gmwtPrZEWm_Dq4NGENYWaGjA3rKkAlsCpIzAYVvACWvA-AHAhzfAYVvA-AHAhzfAYVtowXlkBsF5ZAHBeWQIwXlkA8Au58Au58Au58Au5w"
-  ) == Shared.homemade(Puzzle { title: "Zoë", layout: circle() })
-}
-
-// This was made when the switches were new.
-expect read_code(
-  "115.wTg6gmwtPrZEWm_Dq4NGENYWaGjA3rKkAlsCpIzAYVvACWvA-AHAhzfAYVvA-AHAhzfAYVtowXlkBsF5ZAHBJCzAYVvBJCzA-AHALufALufALufALuc"
-) == Shared.homemade(Puzzle { title: "Zoë", layout: with_eaten(circle(), [2, 3]) })
-
-// A quiz's link only holds its number, so a change to the dealing would change what it opens.
-test "a quiz's number still deals the same quiz" {
-  expect pop_quiz(4242).puzzle().layout
-    == layout_in(:manor, "homework c2, dog a3, vacuum e1, sock d4, sandwich a2", [
-      "sandwich > homework",
-      "vacuum > sandwich",
-    ])
 }

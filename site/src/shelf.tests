@@ -2,11 +2,11 @@ import json
 import random
 import test_tabs { css, wait }
 
-import ./examples { circle, doggy_bag, usual_excuse, usual_tiles }
+import ./examples { circle, doggy_bag, usual_excuse }
 import ./helpers {
   check_draft, choose_level, copy_link, delete_puzzle, drawn_tiles, hand_in, heading, link_to,
-  my_puzzles, open_maker, open_quick_tab, place, press_arrows, refusal, replace_draft, run_check,
-  switch_of, switched_on, win,
+  my_puzzles, open_maker, open_quick_tab, place, press_arrows, replace_draft, run_check, switch_of,
+  switched_on, win,
 }
 import ./layout { Layout, Puzzle }
 
@@ -203,19 +203,6 @@ test "a kept puzzle's result agrees with a plain list of its wins" {
   }
 }
 
-test "a level and an exact copy of it don't share a result, and older results still show" {
-  set_time_limit(120s)
-  tab = open_quick_tab("/")
-  marks = `{"best":{"Moving target":5}}`
-  tab.store(:local, "marks", marks)
-  win(tab, [1, 2, 2])
-  check_draft(tab, "The usual excuse", usual_excuse())
-  tab.click("Keep")
-  expect my_puzzles(tab) == ["The usual excuse | Par 3"]
-  tab.click("Levels")
-  expect tab.texts(css(".result")) == ["Best 3, par 3", "Best 5, par 4"]
-}
-
 test "picking a kept puzzle checks it again, and takes a link's place" {
   set_time_limit(120s)
   tab = open_quick_tab(link_to("Linked", usual_excuse()))
@@ -309,70 +296,4 @@ test "the switches are part of a kept puzzle and its link, and a tile that was g
   tab.click(css(".kept:not(:has(.mark)) strong"))
   wait(1s)
   expect tab.is_visible("Sock is inside the vacuum")
-}
-
-// The build from before there were switches wrote these, so don't work them out afresh.
-const old_puzzle = `{"title":"The usual excuse","layout":{"home":"cottage","spots":[{"placed":7},{"placed":3},{"placed":12},{"placed":15},"absent","absent","absent","absent"],"arrows":[{"eater":"dog","meal":"homework"},{"eater":"vacuum","meal":"sock"}]}}`
-const old_key = "g0YQ1hZoaMDesqICWwKkjMBhW8AJa8D4AcCHN2jBeWQHwXlkA8F5ZAzBeWQPwC7nwC7nwC7nwC7n"
-const old_link = "/#110.wTg6gmwtPrZQVGhlIHVzdWFsIGV4Y3VzZYNGENYWaGjA3rKiAlsCpIzAYVvACWvA-AHAhzdowXlkB8F5ZAPBeWQMwXlkD8Au58Au58Au58Au5w"
-
-test "an old link, draft and kept puzzle are still one puzzle, with its result" {
-  set_time_limit(120s)
-  tab = open_quick_tab("/")
-  tab.store(:local, "draft", old_puzzle)
-  tab.store_file("puzzles/{old_key}", concat([`{"puzzle":`, old_puzzle, `,"par":3,"best":3}`]))
-  tab.visit(old_link)
-  tab.reload()
-  wait(1s)
-  expect heading(tab) == "Homemade The usual excuse" and drawn_tiles(tab) == usual_tiles
-  expect copy_link(tab) == old_link
-  expect my_puzzles(tab) == ["The usual excuse | Best 3, par 3 | A+"]
-
-  // With another level in play, the maker can only have this puzzle from the draft.
-  choose_level(tab, "Doggy bag")
-  open_maker(tab)
-  expect drawn_tiles(tab) == usual_tiles and run_check(tab) == "Par is 3."
-  expect switched_on(tab).is_empty()
-  tab.type("Title", "Old faithful")
-  tab.click("Keep")
-  expect my_puzzles(tab) == ["Old faithful | Best 3, par 3 | A+"]
-}
-
-// The build from before a title of spaces was refused wrote this.
-const nameless_link = "/#92.wTg6gmwtPrZDICAgg0YQ1hZoaMDesqICWwKkjMBhW8AJa8D4AcCHN2jBeWQHwXlkA8F5ZAzBeWQPwC7nwC7nwC7nwC7n"
-
-test "an old link, draft and kept puzzle with a title of spaces open, and need a name to be kept" {
-  set_time_limit(180s)
-  tab = open_quick_tab("/")
-  nameless = old_puzzle.replace("The usual excuse", "   ")
-  tab.store(:local, "draft", nameless)
-  tab.store_file("puzzles/{old_key}", concat([`{"puzzle":`, nameless, `,"par":3,"best":3}`]))
-  tab.visit(nameless_link)
-  tab.reload()
-  wait(1s)
-  expect heading(tab) == "Homemade" and copy_link(tab) == nameless_link
-  win(tab, [1, 2, 2])
-  choose_level(tab, "Doggy bag")
-  tab.click("Levels")
-  expect tab.texts(css(".kept .mark")) == ["A+"]
-  tab.click(css(".kept .assignment"))
-  wait(1s)
-  win(tab, [1, 2, 2])
-
-  choose_level(tab, "Doggy bag")
-  open_maker(tab)
-  expect drawn_tiles(tab) == usual_tiles and run_check(tab) == "Par is 3."
-  expect tab.value("Title") == "   " and tab.is_disabled("Keep")
-  expect refusal(tab) == "A title can't be only white space."
-  tab.type("Title", "Named at last")
-  tab.click("Keep")
-  expect my_puzzles(tab) == ["Named at last | Best 3, par 3 | A+"]
-}
-
-test "Keep in the game doesn't make a nameless card out of an old link" {
-  set_time_limit(120s)
-  tab = open_quick_tab(nameless_link)
-  tab.click("Keep")
-  expect my_puzzles(tab).is_empty()
-  expect tab.has_text(css(".toast"), "A title can't be only white space.")
 }

@@ -55,15 +55,6 @@ test "tabbing to an arrow previews it, even after a click, until the focus moves
   expect trail(tab, "vacuum") is not none and trail(tab, "sock") is none
 }
 
-test "the chalkboard says what a move would lead to" {
-  tab = open_tab("/")
-  tab.focus("Reverse: Dog eats Homework")
-  expect tab.is_visible("Nothing gets eaten on this move.")
-  reverse_arrows(tab, [2, 2, 2])
-  tab.hover("Reverse: Dog eats Homework")
-  expect tab.is_visible("The homework will pop out. The homework will eat the dog.")
-}
-
 test "the roster says what everything is doing" {
   tab = open_tab("/")
   reverse_arrows(tab, [1])

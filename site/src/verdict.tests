@@ -1,6 +1,8 @@
 import test_tabs { css, open_tab, wait }
 
-import ./helpers { choose_level, hand_in, heading, open_quick_tab, reverse_arrows, tally }
+import ./helpers {
+  choose_level, hand_in, heading, open_maker, open_quick_tab, reverse_arrows, tally,
+}
 
 with test_tabs
 
@@ -47,4 +49,12 @@ test "a win that's one over par gets an A" {
   reverse_arrows(tab, [3, 1, 2, 2, 2])
   wait(1s)
   expect tab.texts(css(".grade")) == ["A"] and tab.is_visible("5 reversals, and par is 4.")
+}
+
+test "a verdict doesn't come up over the maker" {
+  tab = open_tab("/")
+  reverse_arrows(tab, [1, 2, 2])
+  open_maker(tab)
+  wait(2s)
+  expect not tab.is_visible("Handed in!")
 }
