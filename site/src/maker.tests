@@ -3,8 +3,8 @@ import test_tabs { css, open_tab }
 
 import ./examples { usual_excuse }
 import ./helpers {
-  drawn_on, finding, my_puzzles, open_draft, open_maker, open_quick_tab, place, refusal,
-  replace_draft, run_check, usable_buttons,
+  add_arrow, drawn_on, finding, my_puzzles, open_draft, open_maker, open_quick_tab, place, question,
+  refusal, replace_draft, run_check, usable_buttons,
 }
 
 with test_tabs
@@ -88,6 +88,22 @@ test "a refused title outlasts Redo and another tab's edit, unless Redo brings a
   expect tab.value("Title") == long_title
   tab.click("Undo")
   expect tab.value("Title") == "Theirs" and drawn_on(tab, "dog") == "d1" and tab.is_disabled("Undo")
+}
+
+test "a refused title and a refused edit each show their own reason" {
+  set_time_limit(120s)
+  tab = open_quick_tab("/")
+  open_maker(tab)
+  tab.type("Title", "")
+  place(tab, "sock", "a1")
+  expect tab.texts(css(".refusal")) == ["Nothing can start on the furniture.", wrong_length]
+  add_arrow(tab, "Dog", "Dog")
+  expect tab.texts(css(".refusal")) == [wrong_length, "Nothing can eat itself."]
+  tab.click("Copy puzzle in play")
+  expect question(tab) == "" and tab.value("Title") == ""
+  tab.click("Undo")
+  expect tab.value("Title") == "The usual excuse"
+  expect tab.is_disabled("Undo") and tab.is_disabled("Redo")
 }
 
 type Step = type(Text) | move_homework | check | undo | copy_level | leave | reload

@@ -34,6 +34,26 @@ test "a quiz's number still deals the same quiz" {
     ])
 }
 
+test "a quiz in each house, and with each guest, is still dealt the same" {
+  expect pop_quiz(2).puzzle().layout
+    == layout_in(:bungalow, "homework a3, dog e3, vacuum d4, sock b1, duck d2", [
+      "duck > homework", "duck > vacuum",
+    ])
+  expect pop_quiz(4).puzzle().layout
+    == layout_in(:cat_house, "homework d3, dog a1, vacuum c2, sock b3, sandwich c1", [
+      "sandwich > homework",
+      "vacuum > sandwich",
+    ])
+  expect pop_quiz(6).puzzle().layout
+    == layout_in(:manor, "homework f4, dog b4, vacuum d2, sock e2, grandpa c1", [
+      "grandpa > homework", "grandpa > vacuum",
+    ])
+  expect pop_quiz(7).puzzle().layout
+    == layout_in(:flooded_house, "homework d2, dog a3, vacuum b4, sock a2, cat c3", [
+      "cat > dog", "cat > vacuum",
+    ])
+}
+
 // A puzzle that's stored under any other key isn't shown, so the keys must never change.
 expect key_for(circle())
   == "g0YQ1hZoaMDesqQCWwKkjMBhW8AJa8D4AcCHN8BhW8D4AcCHN8BhW2jBeWQGwXlkAcF5ZAjBeWQDwC7nwC7nwC7nwC7n"

@@ -123,6 +123,44 @@ test "playing another puzzle, or a reload, forgets a win that was never kept" {
   expect my_puzzles(tab) == ["The usual excuse | Par 3"]
 }
 
+test "a quiz's win doesn't count for a copy of it, and neither counts for a level" {
+  set_time_limit(120s)
+  tab = open_quick_tab("/#8.wXPHGZIQ")
+  expect heading(tab) == "Pop quiz no. 4242"
+  win(tab, [1, 4, 1, 1, 3])
+  open_maker(tab)
+  expect tab.value("Title") == "Pop quiz no. 4242"
+  expect tab.attribute("Manor", "aria-pressed") == "true"
+  expect drawn_tiles(tab) == "homework c2, dog a3, vacuum e1, sock d4, sandwich a2"
+  expect run_check(tab) == "Par is 5."
+  tab.click("Keep")
+  expect my_puzzles(tab) == ["Pop quiz no. 4242 | Par 5"]
+  tab.click("Play")
+  win(tab, [1, 4, 1, 1, 3])
+  expect my_puzzles(tab) == ["Pop quiz no. 4242 | Best 5, par 5 | A+"]
+  tab.click("Levels")
+  expect tab.is_visible("0 of 15 handed in, 0 at par")
+}
+
+test "Keep in the game gives the card the title that's in play, and leaves its result" {
+  set_time_limit(120s)
+  tab = open_quick_tab("/")
+  open_maker(tab)
+  tab.type("Title", "Old")
+  expect run_check(tab) == "Par is 3."
+  tab.click("Keep")
+  tab.click("Play")
+  win(tab, [1, 2, 2])
+  tab.click("Back to the maker")
+  tab.type("Title", "New")
+  tab.click("Keep")
+  expect my_puzzles(tab) == ["New | Best 3, par 3 | A+"]
+  tab.click("Back to the game")
+  expect heading(tab) == "Homemade Old"
+  tab.click("Keep")
+  expect my_puzzles(tab) == ["Old | Best 3, par 3 | A+"]
+}
+
 type Step =
   | win_at_par
   | win_over_par

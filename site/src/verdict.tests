@@ -51,6 +51,26 @@ test "a win that's one over par gets an A" {
   expect tab.texts(css(".grade")) == ["A"] and tab.is_visible("5 reversals, and par is 4.")
 }
 
+test "two to four over par is a B and more is a C, and the report card has the best" {
+  set_time_limit(120s)
+  tab = open_quick_tab("/")
+  choose_level(tab, "Doggy bag")
+  wins: List<(List<Int>, Text, Text)> = [
+    ([2, 1, 1, 1, 1, 2, 3, 1, 2], "C", "It arrived. See me after class."),
+    ([2, 1, 1, 2, 2, 3, 2, 1], "B", "A solid effort, if a little chewed."),
+    ([2, 2, 2, 3, 2, 1], "B", "A solid effort, if a little chewed."),
+  ]
+  for (numbers, grade, remark) in wins {
+    hand_in(tab, numbers)
+    expect tab.texts(css(".grade")) == [grade] and tab.is_visible(remark)
+    tab.click("Try again")
+  }
+
+  tab.click("Levels")
+  expect tab.texts(css(".result")) == ["Best 6, par 4"] and tab.texts(css(".mark")) == ["B"]
+  expect tab.is_visible("1 of 15 handed in, 0 at par")
+}
+
 test "a verdict doesn't come up over the maker" {
   tab = open_tab("/")
   reverse_arrows(tab, [1, 2, 2])

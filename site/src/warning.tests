@@ -107,6 +107,60 @@ test "the draft warns when it starts to fail, and a save that works takes the wa
   expect warnings(tab) == 0
 }
 
+test "the warning stays until all that it's about has been saved" {
+  set_time_limit(120s)
+  tab = open_quick_tab("/")
+  open_maker(tab)
+  expect run_check(tab) == "Par is 3."
+  tab.click("Back to the game")
+  tab.set_storage_full(true)
+  win(tab, [1, 2, 2])
+  open_maker(tab)
+  tab.click("Keep")
+  tab.set_storage_full(false)
+  tab.click("Keep")
+  expect tab.is_visible(said_kept) and warnings(tab) == 1
+  choose_level(tab, "Doggy bag")
+  win(tab, [3, 1, 2, 2])
+  expect warnings(tab) == 0
+  tab.reload()
+  expect my_puzzles(tab) == ["The usual excuse | Par 3"]
+  tab.click("Levels")
+  expect tab.is_visible("2 of 15 handed in, 2 at par")
+}
+
+test "a Delete warns afresh while another puzzle still isn't saved" {
+  set_time_limit(120s)
+  tab = open_quick_tab("/")
+  open_maker(tab)
+  expect run_check(tab) == "Par is 3."
+  tab.set_storage_full(true)
+  tab.click("Keep")
+  place(tab, "homework", "b3")
+  tab.type("Title", "Second")
+  expect run_check(tab) == "Par is 4."
+  tab.click("Keep")
+  dismiss(tab)
+  delete_puzzle(tab, "Second")
+  expect warnings(tab) == 1 and my_puzzles(tab) == ["The usual excuse | Par 3"]
+}
+
+test "the sound only warns when it starts to fail, and a win that's no better doesn't warn" {
+  set_time_limit(120s)
+  tab = open_quick_tab("/")
+  tab.set_storage_full(true)
+  tab.click("Sound")
+  dismiss(tab)
+  for _ in 0..2 { tab.click("Sound") }
+  expect warnings(tab) == 0
+  choose_level(tab, "Doggy bag")
+  win(tab, [3, 1, 2, 2])
+  dismiss(tab)
+  tab.click("Start over")
+  win(tab, [3, 3, 3, 1, 3])
+  expect warnings(tab) == 0
+}
+
 // Everything that the page saves.
 type Save = level_win | puzzle_win | keep | delete | draft | sound
 
