@@ -2,9 +2,7 @@
 import ./chart { Arrow }
 import ./homes { Home }
 import ./house { Tile }
-import ./layout {
-  Fault, Layout, Spot, Title, max_arrows, may_start_on, misfit, same_meals_are_as_deep,
-}
+import ./layout { Fault, Layout, Spot, max_arrows, may_start_on, misfit, same_meals_are_as_deep }
 import ./narration { sentence, the }
 import ./things { Thing }
 
@@ -158,12 +156,4 @@ pub fn reason_for(fault: Fault) -> Text {
     :joined_twice(arrow) => "{the(arrow.eater)} and {the(arrow.meal)} already share an arrow"
     :homework_eats => "the homework starts by eating nothing"
   })
-}
-
-// Why a puzzle can't be given this title, if it can't.
-pub fn title_refusal(text: Str) -> Text? {
-  claim (result is none) == (1 <= text.char_count() <= 40 and not text.is_blank())
-
-  if Title.of(text) is none { return "A title has 1 to 40 characters." }
-  if text.is_blank() { "A title can't be only white space." } else { none }
 }

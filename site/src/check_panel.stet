@@ -8,6 +8,7 @@ import ./layout { Layout }
 import ./levels { Level, homemade }
 import ./screens
 import ./sharing { CopyLink, Keep }
+import ./titles { title_refusal }
 
 var finding: Finding? = none
 
@@ -30,7 +31,7 @@ action run_check(layout: Layout) {
 
 pub view CheckPanel() {
   live is_all_placed = @layout.waiting().is_empty()
-  live is_titled = draft.refusal_about(:title) is none
+  live is_titled = title_refusal(draft.title_field) is none
   live level: Level? = if @is_titled and @finding is some(:solved(solved)) {
     homemade(draft.puzzle.title, solved)
   } else {

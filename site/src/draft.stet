@@ -3,13 +3,14 @@ import storage
 import extra/undo
 import widgets/dialog
 
-import ./changes { Change, changed, reason_for, title_refusal }
+import ./changes { Change, changed, reason_for }
 import ./game
-import ./layout { NewTitle, Puzzle }
+import ./layout { Puzzle }
+import ./titles { new_title }
 import ./warning
 
 // A refusal is shown beside the part of the maker that it's about.
-pub type Part = things | arrows | title
+pub type Part = things | arrows
 
 // Text that was refused as a title. Undo takes back the edits made since, and then the text.
 data Refused { text: Text, later_edits: Size = 0 }
@@ -40,7 +41,6 @@ pub live can_undo = @history.can_undo() or @is_retitled or @is_just_refused
 pub live can_redo = @history.can_redo() and not @is_retitled
 
 pub fn refusal_about(part: Part) -> Text? {
-  if part == :title { return title_refusal(@title_field) }
   (about, reason) = try @refusal
   if about == part { reason } else { none }
 }
@@ -74,9 +74,13 @@ pub fn make(change: Change) -> ignorable Bool {
 pub fn type_title(text: Str) {
   before = @before_typing else @puzzle
   @before_typing = before
-  title = NewTitle.of(text)
-  @refused = if title is none { Refused { text } } else { none }
-  save(Puzzle { ..before, title: title else before.title })
+  title = new_title(text) catch _ {
+    @refused = Refused { text }
+    return save(before)
+  }
+
+  @refused = none
+  save(Puzzle { ..before, title })
 }
 
 pub fn finish_title() {

@@ -3,9 +3,10 @@ import json
 import test_tabs { BrowserTab, becomes_true, css, open_tab, wait }
 
 import ./blueprint { name_of_tile }
-import ./layout { Layout, Puzzle, Title }
+import ./layout { Layout, Puzzle }
 import ./links { write_code }
 import ./things { Thing }
+import ./titles { Title }
 
 // Opens a tab, and gives its link time to be checked. Every frame of an animation has to be run, so
 // this tab only draws four a second, which makes a test much quicker.

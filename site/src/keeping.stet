@@ -5,7 +5,8 @@ import json { Json }
 
 import ./attempt { Attempt }
 import ./checking { Solved }
-import ./layout { Layout, NewTitle, Puzzle }
+import ./layout { Layout, Puzzle }
+import ./titles { NewTitle }
 
 // The par is only for the report card. The puzzle is checked again before it's played.
 pub data Kept { puzzle: Puzzle, par: Size, best: Size? = none }

@@ -9,6 +9,7 @@ import ./places { Place, Places }
 import ./position { Position, same_positions_move_alike }
 import ./routes { Routes }
 import ./things { Thing }
+import ./titles { Title }
 
 part proofs/layout
 
@@ -28,10 +29,6 @@ pub type Spot = absent | waiting | placed(Tile) | inside(Thing)
 // Two puzzles are the same if their layouts are equal. The spots are in pecking order.
 pub data Layout { home: Home, spots: [Spot; 8], arrows: List<Arrow> }
 pub Layout is Bytes
-
-// Older links, drafts and kept puzzles may have a title of spaces, but nothing is given one now.
-pub type Title = Text where 1 <= it.char_count() <= 40
-pub type NewTitle = Title where not it.is_blank()
 
 pub data Puzzle { title: Title, layout: Layout }
 pub Puzzle is Json

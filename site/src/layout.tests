@@ -47,11 +47,6 @@ test "an arrow can't break the chart's rules" {
   expect Layout { ..circle(), arrows: [] }.fault() == :usual_arrow_changed
 }
 
-test "a title has 1 to 40 characters, however many bytes they take" {
-  expect Title.of("") is none and Title.of("a".repeat(41)) is none
-  expect Title.of("a") is not none and Title.of("🐕".repeat(40)) is not none
-}
-
 test "meals can start seven deep, but not in a circle, or without an arrow" {
   pile = with_eaten(food_chain(), [1, 2, 3, 4, 5, 6, 7])
   start = pile.start() else panic("it has no start")

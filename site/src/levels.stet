@@ -2,9 +2,10 @@
 import ./checking { Solved }
 import ./homes
 import ./house { House }
-import ./layout { Layout, Puzzle, Title, layout_of }
+import ./layout { Layout, Puzzle, layout_of }
 import ./position { Position }
 import ./setup { read_chart, read_places }
+import ./titles { Title }
 
 // A homemade puzzle can have any title, so a title alone doesn't say which level this is.
 pub type Origin = term | quiz(number: Int) | homemade(Solved)

@@ -6,6 +6,7 @@ import ./game
 import ./homes { Home }
 import ./scenery { Scenery, view_box }
 import ./screens
+import ./titles { title_refusal }
 
 pub view MakerTools() {
   <div class="tools">
@@ -39,7 +40,7 @@ pub view MakerTools() {
 }
 
 pub view TitleField() {
-  live refusal = draft.refusal_about(:title)
+  live refusal = title_refusal(draft.title_field)
 
   <label class="title">
     <span>"Title"</span>

@@ -4,10 +4,10 @@ import icons { Icon }
 import widgets/toasts
 
 import ./game
-import ./layout { NewTitle }
 import ./levels { Level }
 import ./links { shared_for, write_code }
 import ./shelf
+import ./titles { new_title }
 
 action copy_link(level: Level) {
   skip if running
@@ -31,11 +31,13 @@ pub view Keep(level: Level?) {
   fn keep() {
     chosen = level else return
     :homemade(solved) = chosen.origin else return
-    if NewTitle.of(chosen.title) is some(title) { return shelf.keep(title, solved, game.best_win) }
+    title = new_title(chosen.title) catch fault {
+      // Only a puzzle from an older link or card can be in play without a name.
+      advice = "To keep this puzzle, copy it in the maker and name it."
+      return toasts.show("{fault.reason} {advice}", kind: :error, duration: 15s)
+    }
 
-    // Only a puzzle from an older link or card can be in play without a name.
-    advice = "To keep this puzzle, copy it in the maker and name it."
-    toasts.show("A title can't be only white space. {advice}", kind: :error, duration: 15s)
+    shelf.keep(title, solved, game.best_win)
   }
 
   <button disabled={level is none} on.click={keep()}><Icon name={icons.bookmark}/>"Keep"</button>

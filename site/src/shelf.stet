@@ -7,7 +7,8 @@ import widgets/toasts
 import ./attempt { Attempt }
 import ./checking { Solved }
 import ./keeping { Kept, kept_as, key_for }
-import ./layout { Layout, NewTitle, Puzzle }
+import ./layout { Layout, Puzzle }
+import ./titles { NewTitle }
 import ./warning
 
 live saved = storage.records<Kept>("puzzles", shows_notice: false)
