@@ -8,7 +8,7 @@ import ./sprites { Portrait }
 import ./things { Thing }
 
 pub view ArrowList() {
-  live refusal = draft.refusal_about(:arrows)
+  live refusal = draft.edit_refusal_about(:arrows)
 
   <Board>
     <ol class="arrows" tabindex="-1">

@@ -23,7 +23,7 @@ pub view FloorPlan() {
   live house = @layout.home.house()
   live poses = poses_for(@layout.places()).sorted_by(pose => pose.depth)
   live tab_stop = if @house.squares[@last_focused].ground == :outdoors { 0 } else { @last_focused }
-  live refusal = draft.refusal_about(:things)
+  live refusal = draft.edit_refusal_about(:things)
   live prompt = if @held is some(thing) {
     "Pick a tile for {the(thing)}."
   } else if @layout.waiting().first() is some(thing) {
@@ -33,7 +33,7 @@ pub view FloorPlan() {
   }
 
   fn hold(thing: Thing?) {
-    draft.forget_refusal()
+    draft.forget_edit_refusal()
     @held = thing
   }
 
