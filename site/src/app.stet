@@ -24,6 +24,7 @@ import ./sound
 import ./sprites { Portrait }
 import ./stage { Stage }
 import ./verdict { Verdict }
+import ./warning { SaveWarning }
 
 // Nothing is saved but the player's results, the draft, whether the sound is on, and files. Those
 // are the kept puzzles, which storage.records writes by a task that a claim can't name.
@@ -80,6 +81,7 @@ view Page() {
       <Verdict on.next={go_to_next_level()}/>
     }
     <dialog.ConfirmDialog/>
+    <SaveWarning/>
     <toasts.ToastList/>
     <tooltips.Tooltips/>
   </div>

@@ -6,7 +6,6 @@ import ./changes { Change, changed, reason_for }
 import ./draft_history { DraftHistory }
 import ./game
 import ./layout { Puzzle }
-import ./warning
 
 // A refused edit's reason is shown beside the part of the maker that it's about.
 pub type Part = things | arrows
@@ -19,7 +18,7 @@ live saved = storage.slot<Puzzle?>(
   on.outside_change: @history.forget_steps(),
 )
 
-live watcher = warning.watch(:draft, @saved.has_failed)
+pub live has_failed = @saved.has_failed
 var history = DraftHistory()
 var edit_refusal: (Part, Text)? = none
 

@@ -4,10 +4,12 @@ import storage
 import ./attempt { Attempt }
 import ./grades { Marks, counts }
 import ./levels { term }
-import ./warning
 
 live saved = storage.slot("marks", Marks(), shows_notice: false)
-live watcher = warning.watch(:results, @saved.has_failed)
+pub live has_failed = @saved.has_failed
+
+// This goes up for each new or better result that can't be saved.
+pub var failures = 0
 
 pub live best = @saved.value.best
 
@@ -18,5 +20,5 @@ pub fn record_if_won(attempt: Attempt) {
   if not counts(attempt) { return }
   before = copy @best
   @saved.change(marks => marks.record(attempt))
-  if @best != before { warning.report(:results, @saved.has_failed) }
+  if @best != before and @has_failed { @failures += 1 }
 }

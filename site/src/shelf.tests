@@ -8,7 +8,7 @@ import ./helpers {
   my_puzzles, open_maker, open_quick_tab, place, press_arrows, replace_draft, run_check, switch_of,
   switched_on, win,
 }
-import ./layout { Layout, Puzzle }
+import ./keeping { Kept }
 
 with test_tabs
 

@@ -2,12 +2,10 @@
 import browser
 import storage
 
-import ./warning
-
 pub type Noise = step | pop | gulp | fanfare
 
 live setting = storage.slot("sound", false, shows_notice: false)
-live watcher = warning.watch(:sound, @setting.has_failed)
+pub live has_failed = @setting.has_failed
 pub live is_on = @setting.value
 
 // A browser only allows sound after a click or a key, so this is made for the first noise.

@@ -68,6 +68,7 @@ test "each Keep that can't be saved warns afresh, until there's room" {
   expect my_puzzles(tab).has("The usual excuse | Par 4")
 }
 
+// This guards the order of writes and reads that puzzle_files.wait_for_save rests on.
 test "a Keep that works doesn't warn for a moment because the one before it failed" {
   set_time_limit(120s)
   tab = open_quick_tab(link_to("Mine", doggy_bag()))
