@@ -1,4 +1,4 @@
-import ./examples { circle, full_house, usual_excuse }
+import ./examples { circle, circle_at_par, full_house, usual_excuse }
 
 fn is_won_by(layout: Layout, numbers: [Int]) -> Bool {
   routes = Routes(layout.home.house())
@@ -7,6 +7,6 @@ fn is_won_by(layout: Layout, numbers: [Int]) -> Bool {
   position.is_won(routes.home)
 }
 
-expect is_won_by(circle(), [4, 1, 2, 2, 2])
+expect is_won_by(circle(), circle_at_par)
 expect is_won_by(full_house(homework: "f4"), [9, 8, 1, 7, 2, 1, 1])
 expect not is_won_by(usual_excuse(homework: "b3"), [1, 2, 2])

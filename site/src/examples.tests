@@ -30,6 +30,8 @@ pub fn circle() -> Layout {
   layout_in(:cottage, "homework a2, dog b1, vacuum c2, sock d1", ["dog > vacuum", "sock > dog"])
 }
 
+pub const circle_at_par = [4, 1, 2, 2, 2]
+
 // All eight things and nine arrows. Its par is 6, but with the homework on f4 it's too big to
 // check.
 pub fn full_house(homework: Str = "e3") -> Layout {

@@ -3,7 +3,7 @@ import extra/undo
 
 import ./attempt { Attempt }
 import ./events { stages_of_move }
-import ./keeping { better_win }
+import ./keeper
 import ./levels { Level }
 import ./motion
 import ./progress
@@ -21,14 +21,9 @@ pub var revision = 0
 pub var considered: Size? = none
 pub var shows_verdict = false
 
-// The best win since this homemade puzzle came into play, or was last deleted.
-var remembered_win: Attempt? = none
-
 pub live level = @current.level
 pub live ways = @current.routes
 pub live is_won = @current.is_won()
-pub live best_win = better_win(@remembered_win, @current)
-live is_kept = @level.homemade_layout() is some(layout) and shelf.has(layout)
 pub live can_undo = @history.can_undo()
 pub live can_redo = @history.can_redo()
 pub live chases = pursuits_in(@ways, @current.position)
@@ -48,13 +43,6 @@ task present_verdict {
   await sleep(1300ms)
   @shows_verdict = true
   sound.play(:fanfare)
-}
-
-// The puzzle may be deleted here or in another tab.
-task forget_win_when_deleted {
-  restart on @is_kept
-
-  if not @is_kept { @remembered_win = none }
 }
 
 pub fn dismiss_verdict() { @shows_verdict = false }
@@ -110,7 +98,7 @@ fn glide_to(next: Attempt) {
 
 fn switch_to(next: Attempt) {
   @current = next
-  @remembered_win = better_win(@remembered_win, next)
+  keeper.remember_if_best(next)
   @considered = none
   @revision += 1
 }

@@ -8,6 +8,8 @@ import ./links { write_code }
 import ./things { Thing }
 import ./titles { Title }
 
+pub const said_kept = "It's kept under My puzzles."
+
 // Opens a tab, and gives its link time to be checked. Every frame of an animation has to be run, so
 // this tab only draws four a second, which makes a test much quicker.
 pub fn open_quick_tab(address: Str, browser: Str = "tab") -> BrowserTab {

@@ -57,34 +57,3 @@ pub fn Kept.record(edit self, attempt: Attempt) {
   if not attempt.is_won() or attempt.level.homemade_layout() != @puzzle.layout { return }
   @best = min(@best else attempt.reversals, attempt.reversals)
 }
-
-// The win that Keep would count, out of an earlier one and the game that's on the screen.
-pub fn better_win(earlier: Attempt?, on_screen: Attempt) -> Attempt? {
-  // It's one of the two, and never a win of a level or of another puzzle.
-  claim if result is some(win) {
-    (identical(result, earlier) or identical(win, on_screen)) and wins_same_puzzle(win, on_screen)
-  }
-
-  // No win of the puzzle on the screen is dropped, except for one that's at least as good.
-  claim if wins_same_puzzle(on_screen, on_screen) {
-    result is some(win) and win.reversals <= on_screen.reversals
-  }
-
-  claim if earlier is some(other) and wins_same_puzzle(other, on_screen) {
-    result is some(win) and win.reversals <= other.reversals
-  }
-
-  layout = try on_screen.level.homemade_layout()
-  if earlier is some(win) and win.is_won() and win.level.homemade_layout() == layout {
-    if not on_screen.is_won() or win.reversals <= on_screen.reversals { return win }
-  }
-
-  if on_screen.is_won() { on_screen } else { none }
-}
-
-spec fn wins_same_puzzle(attempt: Attempt, other: Attempt) -> Bool {
-  attempt.is_won()
-    and attempt.level.origin is :homemade(one)
-    and other.level.origin is :homemade(another)
-    and one.layout == another.layout
-}

@@ -3,11 +3,9 @@ import browser
 import icons { Icon }
 import widgets/toasts
 
-import ./game
+import ./keeper
 import ./levels { Level }
 import ./links { shared_for, write_code }
-import ./shelf
-import ./titles { new_title }
 
 action copy_link(level: Level) {
   skip if running
@@ -28,17 +26,7 @@ pub view CopyLink(level: Level?) {
 }
 
 pub view Keep(level: Level?) {
-  fn keep() {
-    chosen = level else return
-    :homemade(solved) = chosen.origin else return
-    title = new_title(chosen.title) catch fault {
-      // Only a puzzle from an older link or card can be in play without a name.
-      advice = "To keep this puzzle, copy it in the maker and name it."
-      return toasts.show("{fault.reason} {advice}", kind: :error, duration: 15s)
-    }
-
-    shelf.keep(title, solved, game.best_win)
-  }
-
-  <button disabled={level is none} on.click={keep()}><Icon name={icons.bookmark}/>"Keep"</button>
+  <button disabled={level is none} on.click={if level is some(chosen) { keeper.keep(chosen) }}>
+    <Icon name={icons.bookmark}/>"Keep"
+  </button>
 }

@@ -1,7 +1,5 @@
-// My puzzles: listing them, keeping one, recording a win of one, and deleting one.
-import runs
+// My puzzles: listing them, adding one, recording a win of one, and deleting one.
 import widgets/dialog
-import widgets/toasts
 
 import ./attempt { Attempt }
 import ./checking { Solved }
@@ -16,30 +14,11 @@ pub live by_title =
 pub fn has(layout: Layout) -> Bool { puzzle_files.has(layout) }
 
 // The win only counts if it's of this very puzzle.
-pub action keep(title: NewTitle, solved: Solved, best_win: Attempt?) {
-  queue if running
-
+pub fn put(title: NewTitle, solved: Solved, best_win: Attempt?) {
   await until not puzzle_files.is_loading
   var kept = kept_as(title, solved, puzzle_files.get(solved.layout))
   if best_win is some(win) { kept.record(win) }
   puzzle_files.set(kept)
-  announce_if_saved(solved.layout)
-}
-
-// The message goes at the next Keep, or as soon as its puzzle is deleted. Only a toast with a
-// button can be taken back.
-action announce_if_saved(layout: Layout) {
-  restart if running
-
-  await puzzle_files.wait_for_save()
-  if not puzzle_files.is_saved or not has(layout) { return }
-  text = "It's kept under My puzzles."
-  await runs.race(
-    () => {
-      _ = await toasts.show_with_button(text, "OK", kind: :success, duration: 5s)
-    },
-    () => { await until not has(layout) },
-  )
 }
 
 // This does nothing for a puzzle that isn't kept.

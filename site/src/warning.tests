@@ -2,16 +2,13 @@ import random
 import sim
 import test_tabs { BrowserTab, css, wait }
 
-import ./examples { doggy_bag, usual_excuse }
+import ./examples { doggy_bag }
 import ./helpers {
   choose_level, delete_puzzle, hand_in, link_to, my_puzzles, open_maker, open_quick_tab, place,
-  run_check, win,
+  run_check, said_kept, win,
 }
-import ./keeping { key_for }
 
 with test_tabs
-
-const said_kept = "It's kept under My puzzles."
 
 // This counts Stet's own notices too.
 fn warnings(tab: BrowserTab) -> Int {
@@ -78,21 +75,6 @@ test "a Keep that works doesn't warn for a moment because the one before it fail
   tab.set_storage_full(false)
   sim.always(() => warnings(tab) == 0, () => tab.click("Keep"))
   expect tab.is_visible(said_kept)
-}
-
-test "a puzzle that's deleted isn't said to be kept, whether or not it was saved" {
-  set_time_limit(120s)
-  is_full = each(true, false)
-  tab = open_quick_tab("/")
-  open_maker(tab)
-  expect run_check(tab) == "Par is 3."
-  tab.set_storage_full(is_full)
-  tab.click("Keep")
-  expect tab.is_visible(said_kept) == not is_full
-  delete_puzzle(tab, "The usual excuse")
-  expect my_puzzles(tab).is_empty() and not tab.is_visible(said_kept)
-  tab.set_storage_full(false)
-  sim.always(() => not tab.is_visible(said_kept), () => wait(1m))
 }
 
 test "the draft warns when it starts to fail, and a save that works takes the warning back" {
@@ -224,39 +206,6 @@ test "whatever came before, a Keep or a new result gets one warning if it can't 
       if is_full and (save == :keep or (save != :delete and results(tab) != before)) {
         expect warnings(tab) == 1
       }
-    }
-  }
-}
-
-test "whenever the page says that it's kept, the last Keep is saved and still listed" {
-  set_time_limit(240s)
-  var rng = random.new(each(1..=3))
-  tab = open_quick_tab("/")
-  var last_kept: (Text, Text) = ("", "")
-  for at in 0..16 {
-    layout = if rng.below(2) == 0 { doggy_bag() } else { usual_excuse() }
-    file = "puzzles/{key_for(layout)}"
-    is_full = rng.below(2) == 0
-    if rng.below(5) == 0 {
-      tab.set_storage_full(false)
-      tab.store_file(file, none)
-    } else if rng.below(3) == 0 and my_puzzles(tab).first() is some(line) {
-      tab.set_storage_full(is_full)
-      delete_puzzle(tab, line.cut_text(" | ").0)
-    } else {
-      title = "No. {at}."
-      tab.visit(link_to(title, layout))
-      wait(200ms)
-      tab.set_storage_full(is_full)
-      tab.click("Keep")
-      last_kept = (title, file)
-      expect tab.is_visible(said_kept) == not is_full
-    }
-
-    if tab.is_visible(said_kept) {
-      (title, its_file) = copy last_kept
-      expect tab.stored_file(its_file) is some(found) and found.text().contains(title)
-      expect my_puzzles(tab).any(line => line.starts_with(title))
     }
   }
 }
