@@ -12,7 +12,9 @@ pub view ArrowList() {
 
   <Board>
     <ol class="arrows" tabindex="-1">
-      for link, arrow in draft.puzzle.layout.arrows key link { <Row link={link} arrow={arrow}/> }
+      for index, arrow in draft.puzzle.layout.arrows key index {
+        <Row index={index} arrow={arrow}/>
+      }
     </ol>
     <NewArrow/>
     <p role="status" class.refusal={@refusal is not none}>
@@ -21,9 +23,9 @@ pub view ArrowList() {
   </Board>
 }
 
-view Row(link: Size, arrow: Arrow) {
+view Row(index: Size, arrow: Arrow) {
   <li>
-    <b>"{link + 1}"</b>
+    <b>"{index + 1}"</b>
     <Portrait thing={arrow.eater}/>
     <span class="words">"{arrow.eater.title} eats {arrow.meal.title}"</span>
     <Portrait thing={arrow.meal}/>
@@ -31,25 +33,25 @@ view Row(link: Size, arrow: Arrow) {
       <input
         type="checkbox"
         role="switch"
-        aria-label="Already eaten, arrow {link + 1}"
+        aria-label="Already eaten, arrow {index + 1}"
         checked={draft.puzzle.layout.is_already_eaten(arrow)}
-        on.change={draft.make(:set_eaten(link, checked))}
+        on.change={draft.make(:set_eaten(index, checked))}
       />
       "Already eaten"
     </label>
     <button
       class="ghost icon turn"
-      aria-label="Turn arrow {link + 1}"
+      aria-label="Turn arrow {index + 1}"
       data-tip="Turn"
-      on.click={draft.make(:turn_arrow(link))}
+      on.click={draft.make(:turn_arrow(index))}
     >
       <Icon name={icons.arrow_left_right}/>
     </button>
     <button
       class="ghost icon"
-      aria-label="Remove arrow {link + 1}"
+      aria-label="Remove arrow {index + 1}"
       data-tip="Remove"
-      on.click={draft.make(:remove_arrow(link))}
+      on.click={draft.make(:remove_arrow(index))}
     >
       <Icon name={icons.trash_2}/>
     </button>

@@ -6,19 +6,19 @@ import ./position { Position }
 import ./routes { Routes }
 
 // An attempt knows its own level, so whichever one Undo or Redo brings back, its parts still agree.
-// `links` lists the arrows that have been reversed, and only exists for the proof.
+// `moves` lists the arrows that were reversed, by index, and only exists for the proof.
 pub type Attempt {
   pub readonly level: Frozen<Level>,
   pub readonly routes: Frozen<Routes>,
   pub readonly position: Position,
   pub readonly reversals: Size = 0,
   pub readonly events: List<Event>,
-  links: ProofOnly<List<Size>> = proof_only([]),
+  moves: ProofOnly<List<Size>> = proof_only([]),
 }
   claim @routes.home == @level.home
   // Just that many reversals lead from the start of the level to this position.
-  claim @reversals == @links.size
-  claim played(@routes, @level.start, @links) is some(end) and identical(end, @position)
+  claim @reversals == @moves.size
+  claim played(@routes, @level.start, @moves) is some(end) and identical(end, @position)
 
 pub fn Attempt.new(level: Level) -> Attempt {
   claim identical(result.level.value, level) and result.reversals == 0
@@ -33,35 +33,35 @@ pub fn Attempt.new(level: Level) -> Attempt {
 }
 
 pub fn Attempt.is_won(self) -> Bool {
-  claim result == wins(@routes, @level.start, @links)
+  claim result == wins(@routes, @level.start, @moves)
 
   @position.is_won(@level.home)
 }
 
 // What a saved result says: that this many reversals do win this level.
 pub spec fn Attempt.is_true_win(self) -> Bool {
-  wins(@routes, @level.start, @links) and @links.size == @reversals
+  wins(@routes, @level.start, @moves) and @moves.size == @reversals
 }
 
-// This is none once the homework has been handed in, or if the chart has no such link.
-pub fn Attempt.after(self, link: Size) -> Attempt? {
-  claim (result is none) == (@is_won() or link >= @position.chart.arrows.size)
+// This is none once the homework has been handed in, or if the chart has no such arrow.
+pub fn Attempt.after(self, index: Size) -> Attempt? {
+  claim (result is none) == (@is_won() or index >= @position.chart.arrows.size)
   claim if result is some(next) {
     identical(next.level, @level)
-      and identical(next.position, @position.after(@routes, link))
+      and identical(next.position, @position.after(@routes, index))
       and next.reversals == @reversals + 1
       and next.events == @events + events_between(@position.places, next.position.places)
   }
 
-  if @is_won() or link >= @position.chart.arrows.size { return none }
-  position = @position.after(@routes, link)
+  if @is_won() or index >= @position.chart.arrows.size { return none }
+  position = @position.after(@routes, index)
   events = @events + events_between(@position.places, position.places)
   Attempt {
     ..self,
     position,
     reversals: @reversals + 1,
     events,
-    links: proof_only(@links + [link]),
+    moves: proof_only(@moves + [index]),
   }
 }
 

@@ -13,9 +13,9 @@ pub view Chalkboard() {
   live seat_radius = if @seating.is_in_pairs { 25.0 } else { 31.0 }
   live caption = if game.is_won {
     "The homework is handed in."
-  } else if game.considered is some(link) {
+  } else if game.considered is some(index) {
     position = game.current.position
-    forecast(events_between(position.places, position.after(game.ways, link).places))
+    forecast(events_between(position.places, position.after(game.ways, index).places))
   } else {
     hints.advice else "Pick an arrow to turn it around."
   }
@@ -40,11 +40,11 @@ pub view Chalkboard() {
           </g>
         </g>
       }
-      for link, arrow in game.current.position.chart.arrows key link {
+      for index, arrow in game.current.position.chart.arrows key index {
         <ChalkArrow
-          link={link}
+          index={index}
           arrow={arrow}
-          span={@seating.spans[link]}
+          span={@seating.spans[index]}
           seat_radius={@seat_radius}
         />
       }
@@ -67,7 +67,7 @@ fn is_focus_ringed() -> Bool {
 }
 
 // An arrow is laid out in pecking order and then flipped by a class, so that it swings as it turns.
-view ChalkArrow(link: Size, arrow: Arrow, span: Span, seat_radius: F64) {
+view ChalkArrow(index: Size, arrow: Arrow, span: Span, seat_radius: F64) {
   live is_flipped = Int(arrow.eater) > Int(arrow.meal)
   live tail = span.from
   live head = span.to
@@ -77,20 +77,20 @@ view ChalkArrow(link: Size, arrow: Arrow, span: Span, seat_radius: F64) {
 
   <g
     class="arrow"
-    class.suggested={hints.suggested_link == link}
-    data-number={link + 1}
+    class.suggested={hints.suggested_index == index}
+    data-number={index + 1}
     role="button"
     tabindex="0"
     aria-label="Reverse: {arrow.eater.title} eats {arrow.meal.title}"
     aria-disabled={game.is_won}
     transform="translate({@tail.toward(@head, 0.5).svg()})"
-    on.pointerenter={game.consider(link)}
+    on.pointerenter={game.consider(index)}
     on.pointerleave={game.consider(none)}
-    on.focus={if is_focus_ringed() { game.consider(link) }}
-    on.blur={if game.considered == link { game.consider(none) }}
-    on.click={game.reverse_link(link)}
-    on.keydown.enter={game.reverse_link(link)}
-    on.keydown.space.prevent={game.reverse_link(link)}
+    on.focus={if is_focus_ringed() { game.consider(index) }}
+    on.blur={if game.considered == index { game.consider(none) }}
+    on.click={game.reverse_arrow(index)}
+    on.keydown.enter={game.reverse_arrow(index)}
+    on.keydown.space.prevent={game.reverse_arrow(index)}
   >
     <g transform="rotate({@tail.degrees_to(@head)})">
       <rect class="target" x={-@reach} y="-28" width={@reach * 2.0} height="56" rx="28"/>
@@ -101,6 +101,6 @@ view ChalkArrow(link: Size, arrow: Arrow, span: Span, seat_radius: F64) {
     </g>
     <circle class="pivot" r="18"/>
     <text y="4">"eats"</text>
-    <text class="numeral" y="5" transform="translate({@beside.svg()})">"{link + 1}"</text>
+    <text class="numeral" y="5" transform="translate({@beside.svg()})">"{index + 1}"</text>
   </g>
 }

@@ -11,9 +11,9 @@ pub type Change =
   | place(Thing, Tile)
   | remove(Thing)
   | add_arrow(Arrow)
-  | turn_arrow(link: Size)
-  | remove_arrow(link: Size)
-  | set_eaten(link: Size, is_on: Bool)
+  | turn_arrow(index: Size)
+  | remove_arrow(index: Size)
+  | set_eaten(index: Size, is_on: Bool)
 
 pub fn changed(layout: Layout, change: Change) -> Layout {
   // A change is made unless its outcome would break a rule, or it gives a meal a second eater.
@@ -30,15 +30,15 @@ pub fn changed(layout: Layout, change: Change) -> Layout {
     }
   }
 
-  claim if succeeds and change is :set_eaten(link, is_on) {
+  claim if succeeds and change is :set_eaten(index, is_on) {
     every other, arrow in result.arrows {
       result.is_already_eaten(arrow)
-        == if other == link { is_on } else { layout.is_already_eaten(arrow) }
+        == if other == index { is_on } else { layout.is_already_eaten(arrow) }
     }
   }
 
-  if change is :set_eaten(link, true) {
-    Arrow { eater, meal } = layout.arrows[link]
+  if change is :set_eaten(index, true) {
+    Arrow { eater, meal } = layout.arrows[index]
     if layout.spot(meal) is :inside(holder) and holder != eater {
       fail Fault.eaten_by_another(Arrow { eater: holder, meal })
     }
@@ -64,8 +64,8 @@ fn proposed(layout: Layout, change: Change) -> Layout {
       :place(moved, tile) if moved == thing => Spot.placed(tile)
       :remove(gone) if gone == thing => Spot.absent
       :choose_home(home) if is_turned_out(layout, home, thing) => Spot.waiting
-      :set_eaten(link, true) if layout.arrows[link].meal == thing =>
-        Spot.inside(layout.arrows[link].eater)
+      :set_eaten(index, true) if layout.arrows[index].meal == thing =>
+        Spot.inside(layout.arrows[index].eater)
       _ if is_let_out(layout, change, thing) => Spot.waiting
       else => layout.spot(thing)
     }
@@ -76,9 +76,9 @@ fn proposed(layout: Layout, change: Change) -> Layout {
     :remove(gone) =>
       result.arrows == layout.arrows.filter(it => it.eater != gone and it.meal != gone)
     :add_arrow(arrow) => result.arrows == layout.arrows + [arrow]
-    :turn_arrow(link) =>
-      result.arrows == layout.arrows.with_item_at(link, layout.arrows[link].reversed())
-    :remove_arrow(link) => result.arrows == layout.arrows.without(link)
+    :turn_arrow(index) =>
+      result.arrows == layout.arrows.with_item_at(index, layout.arrows[index].reversed())
+    :remove_arrow(index) => result.arrows == layout.arrows.without(index)
   }
 
   var next = copy layout
@@ -98,17 +98,17 @@ fn proposed(layout: Layout, change: Change) -> Layout {
       next.arrows.retain(arrow => arrow.eater != thing and arrow.meal != thing)
     }
     :add_arrow(arrow) => next.arrows.push(arrow)
-    :turn_arrow(link) => {
-      switch_off(edit next, layout.arrows[link])
-      next.arrows[link] = layout.arrows[link].reversed()
+    :turn_arrow(index) => {
+      switch_off(edit next, layout.arrows[index])
+      next.arrows[index] = layout.arrows[index].reversed()
     }
-    :remove_arrow(link) => {
-      switch_off(edit next, layout.arrows[link])
-      _ = next.arrows.remove(link)
+    :remove_arrow(index) => {
+      switch_off(edit next, layout.arrows[index])
+      _ = next.arrows.remove(index)
     }
-    :set_eaten(link, true) =>
-      next.spots[Int(layout.arrows[link].meal)] = :inside(layout.arrows[link].eater)
-    :set_eaten(link, false) => switch_off(edit next, layout.arrows[link])
+    :set_eaten(index, true) =>
+      next.spots[Int(layout.arrows[index].meal)] = :inside(layout.arrows[index].eater)
+    :set_eaten(index, false) => switch_off(edit next, layout.arrows[index])
   }
 
   next
@@ -119,16 +119,16 @@ fn switch_off(edit layout: Layout, arrow: Arrow) {
 }
 
 spec fn eats_twice(layout: Layout, change: Change) -> Bool {
-  change is :set_eaten(link, true)
-    and layout.spot(layout.arrows[link].meal) is :inside(holder)
-    and holder != layout.arrows[link].eater
+  change is :set_eaten(index, true)
+    and layout.spot(layout.arrows[index].meal) is :inside(holder)
+    and holder != layout.arrows[index].eater
 }
 
 // The thing is already eaten, and the change takes away its eater, its arrow or its switch.
 spec fn is_let_out(layout: Layout, change: Change, thing: Thing) -> Bool {
   layout.spot(thing) is :inside(eater) and match change {
     :remove(gone) => gone == eater
-    :turn_arrow(link) | :remove_arrow(link) | :set_eaten(link, false) => layout.arrows[link]
+    :turn_arrow(index) | :remove_arrow(index) | :set_eaten(index, false) => layout.arrows[index]
       == Arrow { eater, meal: thing }
     else => false
   }

@@ -35,10 +35,10 @@ pub fn Chart.add(edit self, arrow: Arrow) -> Bool {
   true
 }
 
-// An arrow keeps its position in the list, called its link, whichever way it points.
-pub fn Chart.reverse(edit self, link: Size) {
-  require link < @arrows.size
-  claim @arrows == (old @arrows).with_item_at(link, (old @arrows)[link].reversed())
+// An arrow keeps its index whichever way it points. The player sees its number, which is one more.
+pub fn Chart.reverse(edit self, index: Size) {
+  require index < @arrows.size
+  claim @arrows == (old @arrows).with_item_at(index, (old @arrows)[index].reversed())
 
-  @arrows[link] = @arrows[link].reversed()
+  @arrows[index] = @arrows[index].reversed()
 }

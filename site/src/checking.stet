@@ -5,17 +5,17 @@ import ./position { Position }
 import ./routes { Routes }
 import ./solver { Search, long_slices, positions_per_slice }
 
-// `links` is a shortest win, and only exists for the proof.
+// `moves` is a shortest win, and only exists for the proof.
 pub type Solved {
   pub readonly layout: Layout,
   pub readonly start: Position,
   pub readonly par: Size,
-  links: ProofOnly<List<Size>>,
+  moves: ProofOnly<List<Size>>,
 }
   claim @layout.obeys_rules() and @layout.is_all_placed() and @layout.starts_at(@start)
   claim Routes(@layout.home.house()) returns _
-    and is_shortest_win(Routes(@layout.home.house()), @start, @links)
-    and @par == @links.size
+    and is_shortest_win(Routes(@layout.home.house()), @start, @moves)
+    and @par == @moves.size
 
 // A layout isn't ready while it breaks a rule, or has a thing waiting.
 pub type Finding = solved(Solved) | unwinnable | too_big | not_ready
@@ -33,8 +33,8 @@ pub fn examine(layout: Layout) -> Finding {
   for _ in 0..long_slices {
     await sleep(1ms)
     match search.explore(positions_per_slice) {
-      :wins_by(links) => {
-        return :solved(Solved { layout, start, par: links.size, links: proof_only(links) })
+      :wins_by(moves) => {
+        return :solved(Solved { layout, start, par: moves.size, moves: proof_only(moves) })
       }
       :dead_end => return :unwinnable
       :unknown => {}

@@ -9,9 +9,9 @@ pub type Kind = pop | gulp
 pub data Event { kind: Kind, eater: Thing, meal: Thing }
 
 // Where everything is after the popping out, after the step, and after the eating.
-pub fn stages_of_move(routes: Routes, position: Position, link: Size) -> List<Places> {
-  require link < position.chart.arrows.size
-  spec moved = position.after(routes, link)
+pub fn stages_of_move(routes: Routes, position: Position, index: Size) -> List<Places> {
+  require index < position.chart.arrows.size
+  spec moved = position.after(routes, index)
 
   // The last stage is the move's own result, and each lists the same things in the same order.
   claim result.size == 3 and identical(result[2], moved.places)
@@ -35,8 +35,8 @@ pub fn stages_of_move(routes: Routes, position: Position, link: Size) -> List<Pl
   // Last, nothing moves except into an eater that it has met.
   claim is_fairly_fed(moved.chart, result[0], result[1], result[2])
 
-  next = position.after(routes, link)
-  freed = pop_out(position.places, position.chart.arrows[link])
+  next = position.after(routes, index)
+  freed = pop_out(position.places, position.chart.arrows[index])
   [freed, step_all(routes, next.chart, freed), next.places]
 }
 
@@ -99,13 +99,13 @@ spec fn is_only_in(one: Places, other: Places, kind: Kind, event: Event) -> Bool
 pub proof fn stages_show_the_moves_events(
   routes: Routes,
   position: Position,
-  link: Size,
+  index: Size,
   event: Event,
 ) {
-  require link < position.chart.arrows.size
+  require index < position.chart.arrows.size
 
-  spec stages = stages_of_move(routes, position, link)
-  claim events_between(position.places, position.after(routes, link).places).has(event)
+  spec stages = stages_of_move(routes, position, index)
+  claim events_between(position.places, position.after(routes, index).places).has(event)
     == (events_between(position.places, stages[0]).has(event)
       or events_between(stages[0], stages[1]).has(event)
       or events_between(stages[1], stages[2]).has(event))

@@ -60,7 +60,7 @@ spec fn place_digits(position: Position, count: Int) -> Int {
 
 proof fn arrow_digits_read_back(one: [Arrow], other: [Arrow]) {
   require one.size == other.size
-  require every link, arrow in one { other[link] == arrow or other[link] == arrow.reversed() }
+  require every index, arrow in one { other[index] == arrow or other[index] == arrow.reversed() }
   claim if arrow_digits(one) == arrow_digits(other) { one == other }
 
   if one.size > 0 {

@@ -17,7 +17,7 @@ var history = undo.History<Attempt>.new()
 // This goes up at every move, undo or change of level.
 pub var revision = 0
 
-// The link under the pointer or the focus ring, whose reversal is being previewed.
+// The index of the arrow under the pointer or the focus ring, whose reversal is being previewed.
 pub var considered: Size? = none
 pub var shows_verdict = false
 
@@ -28,8 +28,8 @@ pub live can_undo = @history.can_undo()
 pub live can_redo = @history.can_redo()
 pub live chases = pursuits_in(@ways, @current.position)
 
-pub live previewed_chases = if @considered is some(link) {
-  pursuits_if_reversed(@ways, @current.position, link)
+pub live previewed_chases = if @considered is some(index) {
+  pursuits_if_reversed(@ways, @current.position, index)
 } else {
   @chases
 }
@@ -47,8 +47,8 @@ task present_verdict {
 
 pub fn dismiss_verdict() { @shows_verdict = false }
 
-pub fn consider(link: Size?) {
-  @considered = if @is_won { none } else { link }
+pub fn consider(index: Size?) {
+  @considered = if @is_won { none } else { index }
 }
 
 // Choosing the level that's in play is one more way to start it over, so Undo can take that back.
@@ -59,9 +59,9 @@ pub fn open_level(chosen: Level) {
   switch_to(Attempt(chosen))
 }
 
-pub fn reverse_link(link: Size) {
-  next = @current.after(link) else return
-  motion.play_move(@current.position.places, stages_of_move(@ways, @current.position, link))
+pub fn reverse_arrow(index: Size) {
+  next = @current.after(index) else return
+  motion.play_move(@current.position.places, stages_of_move(@ways, @current.position, index))
   @history.record(@current)
   switch_to(next)
   progress.record_if_won(@current)

@@ -79,20 +79,20 @@ test "nothing moves once the homework is handed in" {
 const third_level = term[2]
 const cottage_routes = Routes(third_level.home)
 
-fn replay(links: [Size]) -> Position {
+fn replay(moves: [Size]) -> Position {
   var position = copy third_level.start
-  for link in links { position = position.after(cottage_routes, link) }
+  for index in moves { position = position.after(cottage_routes, index) }
   position
 }
 
 // A plain model of a game: each version so far is just the list of moves that stand in it.
 type Versions { all: List<List<Size>> = [[]], now: Size = 0 }
 
-fn Versions.links(self) -> List<Size> { @all[@now] }
-fn Versions.is_won(self) -> Bool { replay(@links()).is_won(third_level.home) }
+fn Versions.moves(self) -> List<Size> { @all[@now] }
+fn Versions.is_won(self) -> Bool { replay(@moves()).is_won(third_level.home) }
 
-fn Versions.add(edit self, links: List<Size>) {
-  @all = @all[..@now + 1] + [links]
+fn Versions.add(edit self, moves: List<Size>) {
+  @all = @all[..@now + 1] + [moves]
   @now += 1
 }
 
@@ -100,8 +100,8 @@ fn Versions.press(edit self, key: Char) {
   match key {
     'z' => @now = max(@now - 1, 0)
     'y' => @now = min(@now + 1, @all.size - 1)
-    'r' => if not @links().is_empty() { @add([]) }
-    else => if not @is_won() { @add(@links() + [Int(key) - Int('1')]) }
+    'r' => if not @moves().is_empty() { @add([]) }
+    else => if not @is_won() { @add(@moves() + [Int(key) - Int('1')]) }
   }
 }
 
@@ -132,21 +132,21 @@ test "the count, the house and the saved result agree with a replay of the moves
   for key in session.chars {
     tab.press("{key}")
     model.press(key)
-    expect tally(tab) == model.links().size.with_noun("reversal", "reversals")
+    expect tally(tab) == model.moves().size.with_noun("reversal", "reversals")
     if model.is_won() {
-      best["Doggy bag"] = min(best.get("Doggy bag") else model.links().size, model.links().size)
+      best["Doggy bag"] = min(best.get("Doggy bag") else model.moves().size, model.moves().size)
     }
 
     expect json.decode<Marks>(tab.stored(:local, "marks") else "").best == best
     expect tab.is_disabled("Undo") == (model.now == 0)
     expect tab.is_disabled("Redo") == (model.now == model.all.size - 1)
-    for arrow in replay(model.links()).chart.arrows {
+    for arrow in replay(model.moves()).chart.arrows {
       expect tab.is_visible("Reverse: {arrow.eater.title} eats {arrow.meal.title}")
     }
   }
 
   wait(2s)
-  places = replay(model.links()).places
+  places = replay(model.moves()).places
   for thing in places.things() {
     expect tile_named(drawn_on(tab, thing.name)) == places.tile_under(thing)
     expect is_drawn_swallowed(tab, thing.name) == (places.holder(thing) is not none)

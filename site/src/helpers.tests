@@ -117,7 +117,7 @@ pub fn switch_of(number: Int) -> Text { "Already eaten, arrow {number}" }
 
 // The numbers of the arrows whose switches are on.
 pub fn switched_on(tab: BrowserTab) -> List<Int> {
-  numbers = List.filled_by(listed_arrows(tab).size, link => link + 1)
+  numbers = List.filled_by(listed_arrows(tab).size, index => index + 1)
   numbers.filter(number => tab.is_checked(switch_of(number)))
 }
 
@@ -181,8 +181,8 @@ pub fn link_to(title: Title, layout: Layout) -> Text {
 }
 
 pub fn chalked_arrows(tab: BrowserTab) -> List<Text> {
-  List.filled_by(tab.count(css(".arrow")), link => {
-    label = tab.attribute(css(".arrow[data-number='{link + 1}']"), "aria-label") else ""
+  List.filled_by(tab.count(css(".arrow")), index => {
+    label = tab.attribute(css(".arrow[data-number='{index + 1}']"), "aria-label") else ""
     label.replace("Reverse: ", "")
   })
 }

@@ -17,8 +17,8 @@ live outlook: Outlook? = if @finding is some((revision, found)) and revision == 
   none
 }
 
-pub live suggested_link: Size? = if @is_asked and @outlook is some(:wins_by(links)) {
-  links.first()
+pub live suggested_index: Size? = if @is_asked and @outlook is some(:wins_by(moves)) {
+  moves.first()
 } else {
   none
 }
@@ -28,8 +28,8 @@ pub live advice: Text? = match @outlook {
   _ if not @is_asked => none
   none => "Thinking…"
   some(:unknown) => "I can't find a way from here. Undo a few moves, and ask again."
-  some(:wins_by(links)) => links.first().map(
-    link => "Try arrow {link + 1}. You can finish in {links.size.with_noun("reversal", "reversals")}."
+  some(:wins_by(moves)) => moves.first().map(
+    index => "Try arrow {index + 1}. You can finish in {moves.size.with_noun("reversal", "reversals")}."
   )
 }
 

@@ -6,7 +6,7 @@ import ./game
 import ./hints
 import ./screens
 
-pub type Action = turn(link: Size) | undo | redo | start_over | hint
+pub type Action = turn(index: Size) | undo | redo | start_over | hint
 
 pub const standing_commands: List<Command<Action>> = [
   Command { id: Action.undo, label: "Undo", keys: "z" },
@@ -15,8 +15,8 @@ pub const standing_commands: List<Command<Action>> = [
   Command { id: Action.hint, label: "Ask for a hint", keys: "h" },
 ]
 
-live arrow_commands = List.filled_by(game.level.start.chart.arrows.size, link => {
-  Command { id: Action.turn(link), label: "Reverse arrow {link + 1}", keys: "{link + 1}" }
+live arrow_commands = List.filled_by(game.level.start.chart.arrows.size, index => {
+  Command { id: Action.turn(index), label: "Reverse arrow {index + 1}", keys: "{index + 1}" }
 })
 
 live commands = match screens.showing {
@@ -32,7 +32,7 @@ pub fn press(event: KeyEvent) {
   match chosen {
     :undo if screens.showing == :maker => draft.undo_step()
     :redo if screens.showing == :maker => draft.redo_step()
-    :turn(link) => game.reverse_link(link)
+    :turn(index) => game.reverse_arrow(index)
     :undo => game.undo_step()
     :redo => game.redo_step()
     :start_over => game.start_over()

@@ -131,12 +131,12 @@ fn Layout.fault_in_arrows(self) -> Fault? {
 
   if @arrows.size < 2 or @arrows[..2] != usual_arrows { return :usual_arrow_changed }
   if @arrows.size > max_arrows { return :too_many_arrows }
-  for link, arrow in @arrows {
+  for index, arrow in @arrows {
     if arrow.eater == arrow.meal { return :eats_itself }
     if arrow.eater == :homework { return :homework_eats }
     if @spot(arrow.eater) == :absent { return :stranger(arrow.eater) }
     if @spot(arrow.meal) == :absent { return :stranger(arrow.meal) }
-    if @arrows[..link].has(arrow) or @arrows[..link].has(arrow.reversed()) {
+    if @arrows[..index].has(arrow) or @arrows[..index].has(arrow.reversed()) {
       return :joined_twice(arrow)
     }
   }
@@ -154,8 +154,8 @@ pub fn Layout.start(self) -> Position? {
 
   if @fault() is not none or not @waiting().is_empty() { return none }
   var chart = Chart()
-  for link, arrow in @arrows {
-    invariant chart.arrows == @arrows[..link]
+  for index, arrow in @arrows {
+    invariant chart.arrows == @arrows[..index]
 
     _ = chart.add(arrow)
   }
@@ -234,14 +234,14 @@ pub proof fn eaten_meals_behave_as_swallowed_ones(
   layout: Layout,
   routes: Routes,
   played: Position,
-  link: Size,
+  index: Size,
 ) {
-  require layout.starts_at(played) and link < layout.arrows.size
+  require layout.starts_at(played) and index < layout.arrows.size
   claim if layout.start() is some(start) {
-    start.is_same_as(played) and start.after(routes, link).is_same_as(played.after(routes, link))
+    start.is_same_as(played) and start.after(routes, index).is_same_as(played.after(routes, index))
   }
 
-  if layout.start() is some(start) { same_positions_move_alike(routes, start, played, link) }
+  if layout.start() is some(start) { same_positions_move_alike(routes, start, played, index) }
 }
 
 // The layout of a game's start, in one of the six houses.
@@ -294,12 +294,12 @@ spec fn Layout.has_fair_arrows(self) -> Bool {
   2 <= @arrows.size <= 9
     and @arrows[0] == Arrow { eater: :dog, meal: :homework }
     and @arrows[1] == Arrow { eater: :vacuum, meal: :sock }
-    and every link, arrow in @arrows {
+    and every index, arrow in @arrows {
       arrow.eater != arrow.meal
         and arrow.eater != :homework
         and @spot(arrow.eater) != :absent
         and @spot(arrow.meal) != :absent
-        and every earlier in 0..link {
+        and every earlier in 0..index {
           @arrows[earlier] != arrow
             and @arrows[earlier] != Arrow { eater: arrow.meal, meal: arrow.eater }
         }

@@ -65,9 +65,9 @@ test "a meal that starts inside its eater is just where one that's swallowed in 
   expect Thing.all.any(thing => played.places.holder(thing) is not none)
   start = layout_of(routes.home, played).start() else panic("it has no start")
   var one = copy played, other = copy start
-  for link in [each(0..4), each(0..4), each(0..4)] {
-    one = one.after(routes, link)
-    other = other.after(routes, link)
+  for index in [each(0..4), each(0..4), each(0..4)] {
+    one = one.after(routes, index)
+    other = other.after(routes, index)
     expect layout_of(routes.home, one) == layout_of(routes.home, other)
   }
 }

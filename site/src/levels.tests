@@ -5,8 +5,8 @@ import ./solver { solve }
 test "each level can be won, and its par is the fewest reversals" {
   set_time_limit(120s)
   level = term[each(0..term.size)]
-  expect solve(Routes(level.home), level.start, 20_000) is :wins_by(links)
-    and links.size == level.par
+  expect solve(Routes(level.home), level.start, 20_000) is :wins_by(moves)
+    and moves.size == level.par
 }
 
 test "at first the dog eats homework, the vacuum eats socks, and the homework eats nothing" {

@@ -36,14 +36,14 @@ pub fn Position.is_won(self, home: House) -> Bool {
 }
 
 // One move: an arrow turns around, whatever it held in pops out, everything steps, and then eats.
-pub fn Position.after(self, routes: Routes, link: Size) -> Position {
-  require link < @chart.arrows.size
-  spec arrow = @chart.arrows[link]
+pub fn Position.after(self, routes: Routes, index: Size) -> Position {
+  require index < @chart.arrows.size
+  spec arrow = @chart.arrows[index]
   spec freed = pop_out(@places, arrow)
   spec stepped = step_all(routes, result.chart, freed)
 
   // Exactly one arrow is reversed.
-  claim result.chart.arrows == @chart.arrows.with_item_at(link, arrow.reversed())
+  claim result.chart.arrows == @chart.arrows.with_item_at(index, arrow.reversed())
 
   // Nothing leaves the house, and nothing new appears.
   claim every thing: Thing {
@@ -77,8 +77,8 @@ pub fn Position.after(self, routes: Routes, link: Size) -> Position {
   }
 
   var chart = copy @chart
-  chart.reverse(link)
-  before = pop_out(@places, @chart.arrows[link])
+  chart.reverse(index)
+  before = pop_out(@places, @chart.arrows[index])
   Position { chart, places: feed_all(chart, before, step_all(routes, chart, before)) }
 }
 
@@ -209,8 +209,8 @@ pub spec fn Position.is_same_as(self, other: Position) -> Bool {
 // The same things are in the house and the same pairs are joined, as they are all through a game.
 pub spec fn Position.is_same_game(self, other: Position) -> Bool {
   @chart.arrows.size == other.chart.arrows.size
-    and every link, arrow in @chart.arrows {
-      other.chart.arrows[link] == arrow or other.chart.arrows[link] == arrow.reversed()
+    and every index, arrow in @chart.arrows {
+      other.chart.arrows[index] == arrow or other.chart.arrows[index] == arrow.reversed()
     }
     and every thing: Thing {
       (@places.get(thing) is none) == (other.places.get(thing) is none)
@@ -218,14 +218,19 @@ pub spec fn Position.is_same_game(self, other: Position) -> Bool {
 }
 
 // A move depends on the chart and on where things are, and not on how they came to be so.
-pub proof fn same_positions_move_alike(routes: Routes, one: Position, other: Position, link: Size) {
-  require one.is_same_as(other) and link < one.chart.arrows.size
-  claim one.after(routes, link).is_same_as(other.after(routes, link))
+pub proof fn same_positions_move_alike(
+  routes: Routes,
+  one: Position,
+  other: Position,
+  index: Size,
+) {
+  require one.is_same_as(other) and index < one.chart.arrows.size
+  claim one.after(routes, index).is_same_as(other.after(routes, index))
 
-  arrow = one.chart.arrows[link]
+  arrow = one.chart.arrows[index]
   same_places_have_same_tiles(one.places, other.places, arrow.meal)
   (freed, other_freed) = (pop_out(one.places, arrow), pop_out(other.places, arrow))
-  (next, other_next) = (one.after(routes, link), other.after(routes, link))
+  (next, other_next) = (one.after(routes, index), other.after(routes, index))
   prove next.chart == other_next.chart
   chart = next.chart
   same_places_step_alike(routes, chart, freed, other_freed)

@@ -8,9 +8,9 @@ const corridor = Routes(build("""
   """))
 
 // The last arrow joins two things that aren't in the house, so reversing it only passes the time.
-fn play(chart: Str, places: Str, links: [Size]) -> Position {
+fn play(chart: Str, places: Str, moves: [Size]) -> Position {
   var position = Position(read_chart("{chart}, duck > grandpa"), read_places(places))
-  for link in links { position = position.after(corridor, link) }
+  for index in moves { position = position.after(corridor, index) }
   position
 }
 

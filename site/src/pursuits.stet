@@ -17,11 +17,11 @@ pub fn pursuits_in(routes: Routes, position: Position) -> List<Pursuit> {
   all_pursuits(routes, position.chart, position.places)
 }
 
-// The routes that things would set off on, if this link were reversed.
-pub fn pursuits_if_reversed(routes: Routes, position: Position, link: Size) -> List<Pursuit> {
-  require link < position.chart.arrows.size
-  spec moved = position.after(routes, link)
-  spec stages = stages_of_move(routes, position, link)
+// The routes that things would set off on, if this arrow were reversed.
+pub fn pursuits_if_reversed(routes: Routes, position: Position, index: Size) -> List<Pursuit> {
+  require index < position.chart.arrows.size
+  spec moved = position.after(routes, index)
+  spec stages = stages_of_move(routes, position, index)
   claim shows_every_chase(routes, moved.chart, stages[0], result)
 
   // A thing is then seen to take its trail's first step, and ends there unless it's swallowed.
@@ -38,8 +38,8 @@ pub fn pursuits_if_reversed(routes: Routes, position: Position, link: Size) -> L
     }
   }
 
-  chart = position.after(routes, link).chart
-  freed = pop_out(position.places, position.chart.arrows[link])
+  chart = position.after(routes, index).chart
+  freed = pop_out(position.places, position.chart.arrows[index])
   all_pursuits(routes, chart, freed)
 }
 

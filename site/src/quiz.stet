@@ -24,8 +24,8 @@ const search_budget = 600
 
 pub fn pop_quiz(number: Int) -> Level {
   // Every quiz can be won, and its par is the fewest reversals that do it.
-  claim any links: List<Size> {
-    is_shortest_win(Routes(result.home), result.start, links) and links.size == result.par
+  claim any moves: List<Size> {
+    is_shortest_win(Routes(result.home), result.start, moves) and moves.size == result.par
   }
 
   claim result.origin is :quiz(its_number) and its_number == number
@@ -35,8 +35,8 @@ pub fn pop_quiz(number: Int) -> Level {
   routes = Routes(choices[rng.below(choices.size)])
   loop {
     start = deal(edit rng, routes.home)
-    if solve(routes, start, search_budget) is :wins_by(links) and links.size >= least_par {
-      return numbered_quiz(number, routes.home, start, links.size)
+    if solve(routes, start, search_budget) is :wins_by(moves) and moves.size >= least_par {
+      return numbered_quiz(number, routes.home, start, moves.size)
     }
   }
 }
@@ -47,13 +47,13 @@ fn deal(edit rng: Rng, home: House) -> Position {
   guest = guests[rng.below(guests.size)]
   left = rng.sample([Thing.homework, Thing.dog], 2)
   right = rng.sample([Thing.vacuum, Thing.sock], 2)
-  last_link = Arrow { eater: guest, meal: right[0] }
+  last_arrow = Arrow { eater: guest, meal: right[0] }
 
   var chart = Chart()
   _ = chart.add(Arrow { eater: :dog, meal: :homework })
   _ = chart.add(Arrow { eater: :vacuum, meal: :sock })
   _ = chart.add(Arrow { eater: guest, meal: left[1] })
-  _ = chart.add(if rng.chance(0.5) { last_link } else { last_link.reversed() })
+  _ = chart.add(if rng.chance(0.5) { last_arrow } else { last_arrow.reversed() })
   Position(chart, scatter(edit rng, home, left + [guest] + right))
 }
 

@@ -67,8 +67,8 @@ fn seat_the_rest(seated: [Thing], waiting: [Thing], arrows: [Arrow]) -> List<Thi
 // Two arrows to a row, in the order of their numbers.
 fn in_pairs(arrows: [Arrow]) -> Seating {
   var seats = List<Seat>(), spans = List<Span>()
-  for link, arrow in arrows {
-    from = Point { x: F64(28 + link % 2 * 228), y: F64(40 + link / 2 * row_height) }
+  for index, arrow in arrows {
+    from = Point { x: F64(28 + index % 2 * 228), y: F64(40 + index / 2 * row_height) }
     to = Point { ..from, x: from.x + 156.0 }
     (first, second) = ends_of(arrow)
     seats += [Seat { thing: first, at: from }, Seat { thing: second, at: to }]

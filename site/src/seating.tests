@@ -36,11 +36,11 @@ test "in any chart, each arrow joins its own two things, and crosses no other" (
   seating = seating_for(cast, chart.arrows)
   expect has_clear_pivots(seating) and seating.spans.size == chart.arrows.size
   expect seating == seating_for(cast, chart.arrows.map(arrow => arrow.reversed()))
-  for link, span in seating.spans {
-    ends = [chart.arrows[link].eater, chart.arrows[link].meal].sorted_by(thing => Int(thing))
+  for index, span in seating.spans {
+    ends = [chart.arrows[index].eater, chart.arrows[index].meal].sorted_by(thing => Int(thing))
     expect seating.seats.has(Seat { thing: ends[0], at: span.from })
     expect seating.seats.has(Seat { thing: ends[1], at: span.to })
-    for other in seating.spans[..link] {
+    for other in seating.spans[..index] {
       expect shaft(span).all(point => shaft(other).all(it => it.distance_to(point) > 20.0))
     }
   }

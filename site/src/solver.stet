@@ -10,18 +10,18 @@ part proofs/solver
 pub const positions_per_slice = 200
 pub const long_slices = 250
 
-pub type Outlook = wins_by(links: List<Size>) | dead_end | unknown
+pub type Outlook = wins_by(moves: List<Size>) | dead_end | unknown
 
 pub spec fn Outlook.is_true_of(self, routes: Routes, start: Position) -> Bool {
   match self {
-    :wins_by(links) => is_shortest_win(routes, start, links)
+    :wins_by(moves) => is_shortest_win(routes, start, moves)
     :dead_end => is_dead_end(routes, start)
     :unknown => true
   }
 }
 
-// A position, and the earlier visit and the link that led to it. The first has no real parent.
-data Visit { position: Position, parent: Size = 0, link: Size = 0, reversals: Size = 0 }
+// A position, and the earlier visit and the arrow that led to it. The first has no real parent.
+data Visit { position: Position, parent: Size = 0, index: Size = 0, reversals: Size = 0 }
 
 // A search is done a little at a time, so that a long one doesn't freeze the page.
 pub type Search {
@@ -63,20 +63,20 @@ pub fn Search.explore(edit self, budget: Size) -> Outlook {
     invariant @explored == old @explored + spent
     invariant identical(@routes, old @routes) and identical(@start(), old @start())
 
-    if @explore_next() is some(link) {
-      links = @links_to(@explored) + [link]
+    if @explore_next() is some(index) {
+      moves = @moves_to(@explored) + [index]
       prove every other: List<Size> {
-        if wins(@routes, @start(), other) { other.size >= links.size }
+        if wins(@routes, @start(), other) { other.size >= moves.size }
       } by {
         short_plays_are_visited(@routes, @visits, @explored, other)
       }
 
-      return :wins_by(links)
+      return :wins_by(moves)
     }
 
     if @explored + 1 == @visits.size {
-      prove every links: List<Size> { not wins(@routes, @start(), links) } by {
-        short_plays_are_visited(@routes, @visits, @explored + 1, links)
+      prove every moves: List<Size> { not wins(@routes, @start(), moves) } by {
+        short_plays_are_visited(@routes, @visits, @explored + 1, moves)
       }
 
       return :dead_end
@@ -94,20 +94,20 @@ fn Search.explore_next(edit self) -> Size? {
   claim identical(@routes, old @routes)
     and identical(@start(), old @start())
     and @explored == old @explored
-  claim if result is some(link) {
-    can_reverse(@routes, @visits[@explored].position, link)
-      and @visits[@explored].position.after(@routes, link) returns _
-      and @visits[@explored].position.after(@routes, link).is_won(@routes.home)
+  claim if result is some(index) {
+    can_reverse(@routes, @visits[@explored].position, index)
+      and @visits[@explored].position.after(@routes, index) returns _
+      and @visits[@explored].position.after(@routes, index).is_won(@routes.home)
   } else {
     is_explored(@routes, @visits, @explored, @visits[@explored].position.chart.arrows.size)
   }
 
-  for link in 0..@visits[@explored].position.chart.arrows.size {
-    invariant is_explored(@routes, @visits, @explored, link)
+  for index in 0..@visits[@explored].position.chart.arrows.size {
+    invariant is_explored(@routes, @visits, @explored, index)
 
-    position = @visits[@explored].position.after(@routes, link)
-    if position.is_won(@routes.home) { return link }
-    @note(Visit { position, parent: @explored, link, reversals: @visits[@explored].reversals + 1 })
+    position = @visits[@explored].position.after(@routes, index)
+    if position.is_won(@routes.home) { return index }
+    @note(Visit { position, parent: @explored, index, reversals: @visits[@explored].reversals + 1 })
   }
 
   none
@@ -132,12 +132,12 @@ fn Search.note(edit self, take visit: Visit) {
   if @seen.add(fingerprint(visit.position)) { @visits.push(visit) }
 }
 
-fn Search.links_to(self, visit: Size) -> List<Size> {
+fn Search.moves_to(self, visit: Size) -> List<Size> {
   require visit < @visits.size
   claim result.size == @visits[visit].reversals
   claim played(@routes, @start(), result) is some(end) and identical(end, @visits[visit].position)
 
-  if visit == 0 { [] } else { @links_to(@visits[visit].parent) + [@visits[visit].link] }
+  if visit == 0 { [] } else { @moves_to(@visits[visit].parent) + [@visits[visit].index] }
 }
 
 pub fn solve(routes: Routes, start: Position, budget: Size) -> Outlook {

@@ -27,11 +27,11 @@ expect outlook("homework c1, dog f1, vacuum a2, sock f2", 100) == :wins_by([])
 expect outlook("homework d1, dog f1, vacuum a2, sock f2", 100) == :dead_end
 
 // Tries every sequence of moves, and remembers nothing.
-fn can_win_within(position: Position, moves: Int) -> Bool {
-  if moves < 0 { return false }
+fn can_win_within(position: Position, reversals: Int) -> Bool {
+  if reversals < 0 { return false }
   if position.is_won(hall.home) { return true }
-  for link in 0..position.chart.arrows.size {
-    if can_win_within(position.after(hall, link), moves - 1) { return true }
+  for index in 0..position.chart.arrows.size {
+    if can_win_within(position.after(hall, index), reversals - 1) { return true }
   }
 
   false
@@ -44,13 +44,13 @@ test "a solution wins, and trying everything finds none shorter" (tiles: [HallTi
   for at, tile in tiles { places.put_on_floor(Thing.all[at], tile) }
   var position = Position(read_chart("dog > homework, vacuum > sock, dog > sock"), places)
   found = solve(hall, position, 100_000)
-  :wins_by(links) = found else {
+  :wins_by(moves) = found else {
     expect found == :dead_end and not can_win_within(position, 6)
     return
   }
 
-  expect not can_win_within(position, links.size - 1)
-  for link in links { position = position.after(hall, link) }
+  expect not can_win_within(position, moves.size - 1)
+  for index in moves { position = position.after(hall, index) }
   expect position.is_won(hall.home)
 }
 
@@ -58,13 +58,13 @@ test "a solution wins, and trying everything finds none shorter" (tiles: [HallTi
 // that's listed twice after the same number of moves.
 fn fewest_by_layers(routes: Routes, start: Position, limit: Size) -> Size? {
   var layer: List<Position> = [start]
-  for moves in 0..=limit {
-    if layer.any(position => position.is_won(routes.home)) { return moves }
-    if moves == limit { break }
+  for reversals in 0..=limit {
+    if layer.any(position => position.is_won(routes.home)) { return reversals }
+    if reversals == limit { break }
     var next = Map<(List<Arrow>, List<Place?>), Position>()
     for position in layer {
-      for link in 0..position.chart.arrows.size {
-        moved = position.after(routes, link)
+      for index in 0..position.chart.arrows.size {
+        moved = position.after(routes, index)
         next[(moved.chart.arrows, Thing.all.map(thing => moved.places.get(thing)))] = moved
       }
     }
@@ -116,12 +116,12 @@ test "among walls, flaps and puddles, a search in slices agrees with a plain one
   }
 
   expect found == solve(routes, position, 180)
-  :wins_by(links) = found else {
+  :wins_by(moves) = found else {
     expect fewest is none
     return
   }
 
-  expect fewest == if links.size <= 4 { links.size } else { none }
-  for link in links { position = position.after(routes, link) }
+  expect fewest == if moves.size <= 4 { moves.size } else { none }
+  for index in moves { position = position.after(routes, index) }
   expect position.is_won(routes.home)
 }

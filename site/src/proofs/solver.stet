@@ -15,9 +15,9 @@ spec fn is_tree(routes: Routes, visits: [Visit]) -> Bool {
 spec fn follows(routes: Routes, parent: Visit, visit: Visit) -> Bool {
   visit.reversals == parent.reversals + 1
     and not visit.position.is_won(routes.home)
-    and can_reverse(routes, parent.position, visit.link)
-    and parent.position.after(routes, visit.link) returns _
-    and identical(parent.position.after(routes, visit.link), visit.position)
+    and can_reverse(routes, parent.position, visit.index)
+    and parent.position.after(routes, visit.index) returns _
+    and identical(parent.position.after(routes, visit.index), visit.position)
 }
 
 // Nearer positions come first, and none is more than a move beyond the one that's being explored.
@@ -43,40 +43,40 @@ spec fn has_visited(visits: [Visit], position: Position, reversals: Int) -> Bool
 }
 
 // This many of the moves from one visit are known to lead to others.
-spec fn is_explored(routes: Routes, visits: [Visit], at: Int, link_count: Int) -> Bool {
+spec fn is_explored(routes: Routes, visits: [Visit], at: Int, move_count: Int) -> Bool {
   0 <= at < visits.size
-    and link_count <= visits[at].position.chart.arrows.size
-    and every link in 0..link_count {
-      visits[at].position.after(routes, link) returns _
-        and has_visited(visits, visits[at].position.after(routes, link), visits[at].reversals + 1)
+    and move_count <= visits[at].position.chart.arrows.size
+    and every index in 0..move_count {
+      visits[at].position.after(routes, index) returns _
+        and has_visited(visits, visits[at].position.after(routes, index), visits[at].reversals + 1)
     }
 }
 
 // A play ends at a visit, unless it's longer than the way to the first one that isn't explored.
-proof fn short_plays_are_visited(routes: Routes, visits: [Visit], explored: Size, links: [Size]) {
+proof fn short_plays_are_visited(routes: Routes, visits: [Visit], explored: Size, moves: [Size]) {
   require is_tree(routes, visits) and explored <= visits.size
   require explored == visits.size or (is_in_order(visits, explored))
   require every done in 0..explored {
     is_explored(routes, visits, done, visits[done].position.chart.arrows.size)
   }
 
-  claim if played(routes, visits[0].position, links) is some(end) {
-    has_visited(visits, end, links.size)
-      or (explored < visits.size and visits[explored].reversals < links.size)
+  claim if played(routes, visits[0].position, moves) is some(end) {
+    has_visited(visits, end, moves.size)
+      or (explored < visits.size and visits[explored].reversals < moves.size)
   }
 
-  link = links.last() else return
-  earlier = links[..links.size - 1]
+  index = moves.last() else return
+  earlier = moves[..moves.size - 1]
   short_plays_are_visited(routes, visits, explored, earlier)
   before = played(routes, visits[0].position, earlier) else return
-  end = played(routes, visits[0].position, links) else return
+  end = played(routes, visits[0].position, moves) else return
   prove every at in 0..explored {
     if visits[at].position.is_same_as(before) and visits[at].reversals <= earlier.size {
-      has_visited(visits, end, links.size)
+      has_visited(visits, end, moves.size)
     }
   } by {
-    same_positions_move_alike(routes, visits[at].position, before, link)
-    prove has_visited(visits, visits[at].position.after(routes, link), visits[at].reversals + 1)
-    prove visits[at].position.after(routes, link).is_same_as(end)
+    same_positions_move_alike(routes, visits[at].position, before, index)
+    prove has_visited(visits, visits[at].position.after(routes, index), visits[at].reversals + 1)
+    prove visits[at].position.after(routes, index).is_same_as(end)
   }
 }
