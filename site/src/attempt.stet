@@ -15,7 +15,7 @@ pub type Attempt {
   pub readonly events: List<Event>,
   moves: ProofOnly<List<Size>> = proof_only([]),
 }
-  claim @routes.home == @level.home
+  claim @routes.house == @level.home.house()
   // Just that many reversals lead from the start of the level to this position.
   claim @reversals == @moves.size
   claim played(@routes, @level.start, @moves) is some(end) and identical(end, @position)
@@ -26,7 +26,7 @@ pub fn Attempt.new(level: Level) -> Attempt {
 
   Attempt {
     level: Frozen.of(level),
-    routes: Frozen.of(Routes(level.home)),
+    routes: Frozen.of(Routes(level.home.house())),
     position: level.start,
     events: opening_events(level.start),
   }
@@ -35,7 +35,7 @@ pub fn Attempt.new(level: Level) -> Attempt {
 pub fn Attempt.is_won(self) -> Bool {
   claim result == wins(@routes, @level.start, @moves)
 
-  @position.is_won(@level.home)
+  @position.is_won(@routes.house)
 }
 
 // What a saved result says: that this many reversals do win this level.

@@ -98,8 +98,7 @@ test "after any changes, a layout with nothing waiting has a start that reads ba
 
     if layout.waiting().is_empty() {
       start = layout.start() else panic("it has no start")
-      expect layout_of(layout.home.house(), start) == layout
-        and not start.is_won(layout.home.house())
+      expect layout_of(layout.home, start) == layout and not start.is_won(layout.home.house())
     }
   }
 }

@@ -17,7 +17,7 @@ pub fn distance_to_meal(
       == (chart.lets_eat(eater, meal)
         and places.get(eater) is some(:floor(start))
         and places.get(meal) is some(:floor(end))
-        and can_walk(routes.home, eater, start, end, steps))
+        and can_walk(routes.house, eater, start, end, steps))
   }
 
   from = try places.floor_tile(eater)

@@ -4,7 +4,7 @@ fn is_won_by(layout: Layout, numbers: [Int]) -> Bool {
   routes = Routes(layout.home.house())
   var position = layout.start() else panic("it has no start")
   for number in numbers { position = position.after(routes, number - 1) }
-  position.is_won(routes.home)
+  position.is_won(routes.house)
 }
 
 expect is_won_by(circle(), circle_at_par)

@@ -6,10 +6,7 @@ import ./setup { read_chart, read_places }
 
 pub fn layout_in(home: Home, places: Str, more_arrows: [Str]) -> Layout {
   usual: List<Str> = ["dog > homework", "vacuum > sock"]
-  layout_of(
-    home.house(),
-    Position(read_chart((usual + more_arrows).join(",")), read_places(places)),
-  )
+  layout_of(home, Position(read_chart((usual + more_arrows).join(",")), read_places(places)))
 }
 
 // The first level, whose par is 3, with the homework or the dog moved if need be.

@@ -62,7 +62,7 @@ pub view FloorPlan() {
       }
     </div>
     <svg class="floor-plan" viewBox={view_box(@house)} role="group" aria-label="The house">
-      <Scenery home={@house}/>
+      <Scenery house={@house}/>
       for pose in @poses { <Actor pose={pose} mood={:calm}/> }
       // The tiles lie on top, so that a bubble never takes a click.
       for tile, square in @house.squares key tile {

@@ -77,7 +77,7 @@ test "nothing moves once the homework is handed in" {
 }
 
 const third_level = term[2]
-const cottage_routes = Routes(third_level.home)
+const cottage_routes = Routes(third_level.home.house())
 
 fn replay(moves: [Size]) -> Position {
   var position = copy third_level.start
@@ -89,7 +89,7 @@ fn replay(moves: [Size]) -> Position {
 type Versions { all: List<List<Size>> = [[]], now: Size = 0 }
 
 fn Versions.moves(self) -> List<Size> { @all[@now] }
-fn Versions.is_won(self) -> Bool { replay(@moves()).is_won(third_level.home) }
+fn Versions.is_won(self) -> Bool { replay(@moves()).is_won(third_level.home.house()) }
 
 fn Versions.add(edit self, moves: List<Size>) {
   @all = @all[..@now + 1] + [moves]

@@ -1,8 +1,9 @@
-// The houses that the levels are set in. blueprint.stet explains the marks.
+// The six homes that a puzzle can be set in. A Home says which one it is, and its House is the
+// floor plan. blueprint.stet explains the marks.
 import ./blueprint { build }
 import ./house { House }
 
-// A homemade puzzle names its house, in links and in what's saved.
+// These names are written into links and storage.
 pub table Home  | title: Str {
   cottage       | "Cottage"
   flat          | "Flat"
@@ -23,7 +24,7 @@ pub fn Home.house(self) -> House {
   }
 }
 
-pub const cottage = build("""
+const cottage = build("""
   +--+--+--+--+--+
   |lA l. h. hD hP|
   +  +  +  +  +  +
@@ -33,7 +34,7 @@ pub const cottage = build("""
   +--+--+--+--+--+
   """)
 
-pub const flat = build("""
+const flat = build("""
   +--+--+--+--+--+
   |kS k.|h. hD h.|
   +  +  +  +  +  +
@@ -43,7 +44,7 @@ pub const flat = build("""
   +--+--+--+--+--+
   """)
 
-pub const bungalow = build("""
+const bungalow = build("""
   +--+--+--+--+--+
   |b. b. hD k. k.|
   +  +  +  +  +  +
@@ -55,7 +56,7 @@ pub const bungalow = build("""
   +--+--+--+--+--+
   """)
 
-pub const cat_house = build("""
+const cat_house = build("""
   +--+--+--+--+--+
   |h. hD:k. k. kS|
   +  +  +  +  +  +
@@ -67,7 +68,7 @@ pub const cat_house = build("""
   +--+--+--+--+--+
   """)
 
-pub const flooded_house = build("""
+const flooded_house = build("""
   +--+--+--+--+--+
   |wW w. w~ hD h.|
   +  +  +  +  +  +
@@ -79,7 +80,7 @@ pub const flooded_house = build("""
   +--+--+--+--+--+
   """)
 
-pub const manor = build("""
+const manor = build("""
   +--+--+--+--+--+--+
   |bB b.|h. hD k. kS|
   +  +  +  +  +  +  +

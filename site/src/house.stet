@@ -90,14 +90,14 @@ spec fn lies_toward(from: Tile, direction: Direction, to: Tile) -> Bool {
   }
 }
 
-spec fn lets_pass(home: House, walker: Thing, from: Tile, to: Tile) -> Bool {
-  fits = match edge_between(home, from, to) {
+spec fn lets_pass(house: House, walker: Thing, from: Tile, to: Tile) -> Bool {
+  fits = match edge_between(house, from, to) {
     :open => true
     :wall => false
     :flap => walker is :homework | :sock | :cat | :sandwich | :duck
   }
 
-  fits and match home.squares[to].ground {
+  fits and match house.squares[to].ground {
     :clear => true
     :puddle => walker is :dog | :sock | :duck | :grandpa
     :furnished(_) | :outdoors => false
@@ -105,19 +105,20 @@ spec fn lets_pass(home: House, walker: Thing, from: Tile, to: Tile) -> Bool {
 }
 
 // The edge between two neighbors is the same from either side.
-spec fn edge_between(home: House, one: Tile, other: Tile) -> Edge {
-  first = home.squares[min(one, other)]
+spec fn edge_between(house: House, one: Tile, other: Tile) -> Edge {
+  first = house.squares[min(one, other)]
   if (one - other).abs() == 1 { first.right } else { first.below }
 }
 
 // No wall or flap is one-way.
 pub proof fn a_step_can_be_taken_back(
-  home: House,
+  house: House,
   walker: Thing,
   from: Tile,
   direction: Direction,
 ) {
-  claim if home.squares[from].ground == :clear and home.step(walker, from, direction) is some(to) {
-    any back: Direction { home.step(walker, to, back) == from }
+  claim if house.squares[from].ground == :clear
+      and house.step(walker, from, direction) is some(to) {
+    any back: Direction { house.step(walker, to, back) == from }
   }
 }

@@ -244,9 +244,9 @@ pub proof fn eaten_meals_behave_as_swallowed_ones(
   if layout.start() is some(start) { same_positions_move_alike(routes, start, played, index) }
 }
 
-// The layout of a game's start, in one of the six houses.
-pub fn layout_of(house: House, start: Position) -> Layout {
-  claim result.home.house() == house and result.arrows == start.chart.arrows
+// The layout of a game's start.
+pub fn layout_of(home: Home, start: Position) -> Layout {
+  claim result.home == home and result.arrows == start.chart.arrows
   claim result.starts_at(start) and result.is_all_placed()
 
   var spots = [Spot.absent; 8]
@@ -258,7 +258,6 @@ pub fn layout_of(house: House, start: Position) -> Layout {
     }
   }
 
-  home = Home.all.first_where(it => it.house() == house) else panic("there's no such house")
   Layout { home, spots, arrows: start.chart.arrows }
 }
 

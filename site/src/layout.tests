@@ -8,7 +8,7 @@ test "a copy of any level or quiz obeys the rules, and starts as it does" {
   level = (term + [pop_quiz(1), pop_quiz(2)])[each(0..term.size + 2)]
   layout = layout_of(level.home, level.start)
   start = layout.start() else panic("it has no start")
-  expect layout.home.house() == level.home and start.chart.arrows == level.start.chart.arrows
+  expect layout.home == level.home and start.chart.arrows == level.start.chart.arrows
   expect Thing.all.all(thing => start.places.get(thing) == level.start.places.get(thing))
 }
 
@@ -51,7 +51,7 @@ test "meals can start seven deep, but not in a circle, or without an arrow" {
   pile = with_eaten(food_chain(), [1, 2, 3, 4, 5, 6, 7])
   start = pile.start() else panic("it has no start")
   expect Thing.all.all(thing => start.places.tile_under(thing) == tile_named("d2"))
-  expect start.places.things() == Thing.all and layout_of(pile.home.house(), start) == pile
+  expect start.places.things() == Thing.all and layout_of(pile.home, start) == pile
 
   expect with_eaten(pile, [8]).fault() == :inside_itself
   expect with_eaten(circle(), [2, 3, 4]).fault() == :inside_itself
@@ -63,12 +63,12 @@ test "a meal that starts inside its eater is just where one that's swallowed in 
   routes = Routes(Home.cottage.house())
   played = (circle().start() else panic("it has no start")).after(routes, 2).after(routes, 2)
   expect Thing.all.any(thing => played.places.holder(thing) is not none)
-  start = layout_of(routes.home, played).start() else panic("it has no start")
+  start = layout_of(:cottage, played).start() else panic("it has no start")
   var one = copy played, other = copy start
   for index in [each(0..4), each(0..4), each(0..4)] {
     one = one.after(routes, index)
     other = other.after(routes, index)
-    expect layout_of(routes.home, one) == layout_of(routes.home, other)
+    expect layout_of(:cottage, one) == layout_of(:cottage, other)
   }
 }
 
@@ -86,5 +86,5 @@ test "a forged layout has a fault or a start that reads back" (spots: [Spot; 8])
   }
 
   expect layout.fault() is not none
-    or layout.start().map(start => layout_of(layout.home.house(), start)) == layout
+    or layout.start().map(start => layout_of(layout.home, start)) == layout
 }

@@ -1,7 +1,6 @@
 // Three school weeks of puzzles. The tests check each par with the solver.
 import ./checking { Solved }
-import ./homes
-import ./house { House }
+import ./homes { Home }
 import ./layout { Layout, Puzzle, layout_of }
 import ./position { Position }
 import ./setup { read_chart, read_places }
@@ -14,19 +13,19 @@ pub type Origin = term | quiz(number: Int) | homemade(Solved)
 pub type Level {
   pub readonly title: Text,
   pub readonly tip: Text,
-  pub readonly home: House,
+  pub readonly home: Home,
   pub readonly start: Position,
   pub readonly par: Size,
   pub readonly origin: Origin = :term,
 }
   claim if @origin is :homemade(solved) {
-    @home == solved.layout.home.house()
+    @home == solved.layout.home
       and identical(@start, solved.start)
       and @par == solved.par
       and 1 <= @title.char_count() <= 40
   }
 
-pub fn numbered_quiz(number: Int, home: House, start: Position, par: Size) -> Level {
+pub fn numbered_quiz(number: Int, home: Home, start: Position, par: Size) -> Level {
   Level {
     title: "Pop quiz no. {number}",
     tip: "Surprise! This one was made up on the spot. It can be done, and it won't go on your report card.",
@@ -43,7 +42,7 @@ pub fn homemade(title: Title, solved: Solved) -> Level {
   Level {
     title,
     tip: "Somebody set this one at home. It has been checked, and it can be done.",
-    home: solved.layout.home.house(),
+    home: solved.layout.home,
     start: solved.start,
     par: solved.par,
     origin: :homemade(solved),
@@ -84,35 +83,35 @@ pub const term: List<Level> = [
   Level {
     title: "The usual excuse",
     tip: "The homework has to reach the doormat, where the dog is. Reverse arrow 1, and it will chase the dog. Then use arrow 2 to pass the time.",
-    home: homes.cottage,
+    home: :cottage,
     start: start("homework b2, dog d1, sock d3, vacuum a3", []),
     par: 3,
   },
   Level {
     title: "Moving target",
     tip: "Homework has no interest in doors. It only crosses the mat if that's on the way to dinner.",
-    home: homes.flat,
+    home: :flat,
     start: start("homework a2, dog e1, vacuum c1, sock e2", ["vacuum > dog"]),
     par: 4,
   },
   Level {
     title: "Doggy bag",
     tip: "Being eaten is just another way to travel. Turn the arrow back, and the passenger pops out.",
-    home: homes.cottage,
+    home: :cottage,
     start: start("homework d3, dog c3, vacuum b1, sock c1", ["vacuum > dog"]),
     par: 4,
   },
   Level {
     title: "Second helpings",
     tip: "With two meals on the menu, a thing goes for whichever is fewer steps away.",
-    home: homes.cottage,
+    home: :cottage,
     start: start("dog b1, homework b3, vacuum d2, sock c1", ["vacuum > homework"]),
     par: 4,
   },
   Level {
     title: "Turducken",
     tip: "An eater can be eaten, lunch and all. Its lunch can still pop straight out onto the floor.",
-    home: homes.flat,
+    home: :flat,
     start: start("homework a3, dog e3, sandwich e1, sock b1, vacuum c1", [
       "dog > sandwich", "vacuum > homework",
     ]),
@@ -121,7 +120,7 @@ pub const term: List<Level> = [
   Level {
     title: "Enter the cat",
     tip: "It's a long walk from the far corner, and the cat has taken an interest in long division.",
-    home: homes.bungalow,
+    home: :bungalow,
     start: start("homework e4, dog c2, vacuum b4, sock d4, cat a1", [
       "dog > vacuum", "cat > homework",
     ]),
@@ -130,21 +129,21 @@ pub const term: List<Level> = [
   Level {
     title: "Who left the bath on?",
     tip: "Homework won't step in a puddle, and nor will the vacuum. Dogs and socks don't mind a bit.",
-    home: homes.flooded_house,
+    home: :flooded_house,
     start: start("homework b2, dog a2, vacuum d2, sock c3", ["vacuum > dog"]),
     par: 5,
   },
   Level {
     title: "In a flap",
     tip: "Small things slip through cat flaps. The dog and the vacuum are too big, and ignore what they can't reach.",
-    home: homes.cat_house,
+    home: :cat_house,
     start: start("homework a3, dog a2, vacuum a1, sock c1", ["vacuum > dog"]),
     par: 5,
   },
   Level {
     title: "The duck ferry",
     tip: "The rubber duck is waterproof, and roomier than it looks. You may have to change boats.",
-    home: homes.flooded_house,
+    home: :flooded_house,
     start: start("homework b1, dog c3, vacuum e1, sock b4, duck a2", [
       "duck > homework", "vacuum > dog",
     ]),
@@ -153,7 +152,7 @@ pub const term: List<Level> = [
   Level {
     title: "Pass the parcel",
     tip: "Everybody wants a turn with the homework. Only some of them are going your way.",
-    home: homes.bungalow,
+    home: :bungalow,
     start: start("homework d3, dog b3, vacuum e4, sock b1, cat c3", [
       "dog > vacuum", "cat > homework",
     ]),
@@ -162,7 +161,7 @@ pub const term: List<Level> = [
   Level {
     title: "Grandpa is peckish",
     tip: "He has lost his glasses, and one flat white thing is much like another.",
-    home: homes.bungalow,
+    home: :bungalow,
     start: start("homework e3, dog b2, sock a3, vacuum c2, sandwich b1, grandpa d2", [
       "grandpa > homework", "vacuum > sandwich", "dog > sock",
     ]),
@@ -171,7 +170,7 @@ pub const term: List<Level> = [
   Level {
     title: "Special delivery",
     tip: "A big thing fits through a cat flap perfectly well, as long as it's inside a small one.",
-    home: homes.cat_house,
+    home: :cat_house,
     start: start("homework b3, dog a3, vacuum c1, sock c3, cat a2", [
       "cat > homework", "cat > sock",
     ]),
@@ -180,7 +179,7 @@ pub const term: List<Level> = [
   Level {
     title: "The long way round",
     tip: "A bigger house, with flaps and puddles. Everyone has their own idea of the shortest way.",
-    home: homes.manor,
+    home: :manor,
     start: start("homework e4, dog e2, sock b2, vacuum a2, cat f4", [
       "cat > homework", "dog > sock",
     ]),
@@ -189,7 +188,7 @@ pub const term: List<Level> = [
   Level {
     title: "Packed lunch",
     tip: "It's one long food chain. Pull on the far end, and see what moves.",
-    home: homes.cat_house,
+    home: :cat_house,
     start: start("homework a3, dog a2, cat d3, sock c4, vacuum c1, sandwich a1", [
       "cat > dog", "cat > sock", "vacuum > sandwich",
     ]),
@@ -198,7 +197,7 @@ pub const term: List<Level> = [
   Level {
     title: "The final exam",
     tip: "The door is only three tiles away. How hard can it be?",
-    home: homes.manor,
+    home: :manor,
     start: start("homework c3, dog b1, grandpa d2, duck b4, sock e2, vacuum c2", [
       "grandpa > dog", "vacuum > homework", "grandpa > duck",
     ]),

@@ -5,7 +5,7 @@ import ./solver { solve }
 test "each level can be won, and its par is the fewest reversals" {
   set_time_limit(120s)
   level = term[each(0..term.size)]
-  expect solve(Routes(level.home), level.start, 20_000) is :wins_by(moves)
+  expect solve(Routes(level.home.house()), level.start, 20_000) is :wins_by(moves)
     and moves.size == level.par
 }
 
@@ -23,11 +23,11 @@ test "everything in the chart starts on a dry, clear tile of its own" {
 
   tiles = places.things().filter_map(thing => places.floor_tile(thing))
   expect Set.of(tiles).size == charted.size
-  expect tiles.all(tile => level.home.squares[tile].ground == :clear)
+  expect tiles.all(tile => level.home.house().squares[tile].ground == :clear)
 }
 
 // The front door is drawn in the top wall.
-expect term.all(level => row_of(level.home.doormat) == 0)
+expect term.all(level => row_of(level.home.house().doormat) == 0)
 
 // Results are saved by title, so two levels with one title would share a grade.
 expect Set.of(term.map(level => level.title)).size == term.size

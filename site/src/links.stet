@@ -16,7 +16,7 @@ pub fn shared_for(level: Level) -> Shared? {
     :quiz(number) => result is some(:quiz(shared)) and shared == number
     :homemade(_) => result is some(:homemade(puzzle))
       and puzzle.title == level.title
-      and puzzle.layout.home.house() == level.home
+      and puzzle.layout.home == level.home
       and puzzle.layout.starts_at(level.start)
   }
 

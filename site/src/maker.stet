@@ -65,7 +65,7 @@ pub view HomePicker() {
         on.click={draft.make(:choose_home(home))}
       >
         <svg viewBox={view_box(home.house())} aria-hidden="true">
-          <Scenery home={home.house()}/>
+          <Scenery house={home.house()}/>
         </svg>
         {home.title}
       </button>

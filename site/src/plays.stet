@@ -16,11 +16,11 @@ pub spec fn played(routes: Routes, start: Position, moves: [Size]) -> Position? 
 }
 
 pub spec fn can_reverse(routes: Routes, position: Position, index: Int) -> Bool {
-  0 <= index < position.chart.arrows.size and not position.is_won(routes.home)
+  0 <= index < position.chart.arrows.size and not position.is_won(routes.house)
 }
 
 pub spec fn wins(routes: Routes, start: Position, moves: [Size]) -> Bool {
-  played(routes, start, moves) is some(end) and end.is_won(routes.home)
+  played(routes, start, moves) is some(end) and end.is_won(routes.house)
 }
 
 pub spec fn is_shortest_win(routes: Routes, start: Position, moves: [Size]) -> Bool {

@@ -29,10 +29,10 @@ pub fn Position.new(chart: Chart, places: Places) -> Position {
 }
 
 // It doesn't count if the homework is inside something. The teacher won't accept a dog.
-pub fn Position.is_won(self, home: House) -> Bool {
-  claim result == (@places.get(:homework) == Place.floor(home.doormat))
+pub fn Position.is_won(self, house: House) -> Bool {
+  claim result == (@places.get(:homework) == Place.floor(house.doormat))
 
-  @places.floor_tile(:homework) == home.doormat
+  @places.floor_tile(:homework) == house.doormat
 }
 
 // One move: an arrow turns around, whatever it held in pops out, everything steps, and then eats.

@@ -24,12 +24,12 @@ test "a swallowed thing is carried along, and pops out where its eater is" {
   (chart, start) = ("dog > homework, dog > sock", "dog a1, homework b1, sock f1")
   carried = play(chart, start, [2, 2])
   expect carried.places.holder(:homework) == Thing.dog
-  expect carried.places.tile_under(:homework) == corridor.home.doormat
-  expect not carried.is_won(corridor.home)
+  expect carried.places.tile_under(:homework) == corridor.house.doormat
+  expect not carried.is_won(corridor.house)
 
   dropped = play(chart, start, [2, 2, 0])
   expect dropped.places.floor_tile(:dog) == tile_named("d1")
-  expect dropped.is_won(corridor.home)
+  expect dropped.is_won(corridor.house)
 }
 
 test "the homework bites back if the dog has no reason to run" {
@@ -74,6 +74,6 @@ test "when two eaters reach one meal, the earlier in pecking order gets it" {
 
 test "homework that's eaten as it reaches the mat isn't handed in" {
   position = play("dog > homework, homework > sock", "homework b1, dog d1, sock f1", [2])
-  expect position.places.tile_under(:homework) == corridor.home.doormat
-  expect not position.is_won(corridor.home)
+  expect position.places.tile_under(:homework) == corridor.house.doormat
+  expect not position.is_won(corridor.house)
 }

@@ -3,7 +3,7 @@
 import random { Rng }
 
 import ./chart { Arrow, Chart }
-import ./homes
+import ./homes { Home }
 import ./house { House, Tile }
 import ./levels { Level, numbered_quiz }
 import ./places { Places }
@@ -25,24 +25,25 @@ const search_budget = 600
 pub fn pop_quiz(number: Int) -> Level {
   // Every quiz can be won, and its par is the fewest reversals that do it.
   claim any moves: List<Size> {
-    is_shortest_win(Routes(result.home), result.start, moves) and moves.size == result.par
+    is_shortest_win(Routes(result.home.house()), result.start, moves) and moves.size == result.par
   }
 
   claim result.origin is :quiz(its_number) and its_number == number
 
   var rng = random.new(number)
-  choices = [homes.bungalow, homes.cat_house, homes.flooded_house, homes.manor]
-  routes = Routes(choices[rng.below(choices.size)])
+  choices = [Home.bungalow, Home.cat_house, Home.flooded_house, Home.manor]
+  home = choices[rng.below(choices.size)]
+  routes = Routes(home.house())
   loop {
-    start = deal(edit rng, routes.home)
+    start = deal(edit rng, routes.house)
     if solve(routes, start, search_budget) is :wins_by(moves) and moves.size >= least_par {
-      return numbered_quiz(number, routes.home, start, moves.size)
+      return numbered_quiz(number, home, start, moves.size)
     }
   }
 }
 
 // A guest joins the two usual arrows into one chain.
-fn deal(edit rng: Rng, home: House) -> Position {
+fn deal(edit rng: Rng, house: House) -> Position {
   guests = [Thing.cat, Thing.sandwich, Thing.duck, Thing.grandpa]
   guest = guests[rng.below(guests.size)]
   left = rng.sample([Thing.homework, Thing.dog], 2)
@@ -54,13 +55,13 @@ fn deal(edit rng: Rng, home: House) -> Position {
   _ = chart.add(Arrow { eater: :vacuum, meal: :sock })
   _ = chart.add(Arrow { eater: guest, meal: left[1] })
   _ = chart.add(if rng.chance(0.5) { last_arrow } else { last_arrow.reversed() })
-  Position(chart, scatter(edit rng, home, left + [guest] + right))
+  Position(chart, scatter(edit rng, house, left + [guest] + right))
 }
 
-fn scatter(edit rng: Rng, home: House, cast: [Thing]) -> Places {
+fn scatter(edit rng: Rng, house: House, cast: [Thing]) -> Places {
   var free = List<Tile>()
-  for tile, square in home.squares {
-    if square.ground == :clear and tile != home.doormat { free.push(tile) }
+  for tile, square in house.squares {
+    if square.ground == :clear and tile != house.doormat { free.push(tile) }
   }
 
   var places = Places()

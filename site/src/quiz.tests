@@ -8,7 +8,7 @@ test "a quiz begins as every level does, and can be won at its par" (number: u16
   chart = level.start.chart
   expect chart.lets_eat(:dog, :homework) and chart.lets_eat(:vacuum, :sock)
   expect chart.arrows.size == 4 and chart.arrows.all(arrow => arrow.eater != :homework)
-  expect solve(Routes(level.home), level.start, 20_000) is :wins_by(moves)
+  expect solve(Routes(level.home.house()), level.start, 20_000) is :wins_by(moves)
     and moves.size == level.par
   expect level.par >= 5
 }

@@ -3,13 +3,13 @@ import ./house { Direction, House, Tile, max_columns, tile_count }
 import ./things { Thing }
 
 // This is what "reachable" means: the walker can get to the goal in at most this many steps.
-pub spec fn can_walk(home: House, walker: Thing, from: Tile, goal: Tile, steps: Int) -> Bool {
+pub spec fn can_walk(house: House, walker: Thing, from: Tile, goal: Tile, steps: Int) -> Bool {
   decreases steps
 
   if steps <= 0 { return steps == 0 and from == goal }
   from == goal or any direction: Direction {
-    home.step(walker, from, direction) is some(next)
-      and can_walk(home, walker, next, goal, steps - 1)
+    house.step(walker, from, direction) is some(next)
+      and can_walk(house, walker, next, goal, steps - 1)
   }
 }
 
@@ -17,11 +17,11 @@ pub spec fn can_walk(home: House, walker: Thing, from: Tile, goal: Tile, steps: 
 type Distances = [Size?; tile_count]
 
 // No distance is too short: the goal is at 0, and any other tile has a step that gets closer.
-spec fn leads_to(home: House, walker: Thing, goal: Tile, distances: Distances) -> Bool {
+spec fn leads_to(house: House, walker: Thing, goal: Tile, distances: Distances) -> Bool {
   distances[goal] == 0 and every from: Tile {
     if from != goal and distances[from] is some(here) {
       any direction: Direction {
-        home.step(walker, from, direction) is some(next)
+        house.step(walker, from, direction) is some(next)
           and distances[next] is some(there)
           and there < here
       }
@@ -30,27 +30,27 @@ spec fn leads_to(home: House, walker: Thing, goal: Tile, distances: Distances) -
 }
 
 spec fn is_shortcut(
-  home: House,
+  house: House,
   walker: Thing,
   distances: Distances,
   from: Tile,
   direction: Direction,
 ) -> Bool {
-  home.step(walker, from, direction) is some(next)
+  house.step(walker, from, direction) is some(next)
     and distances[next] is some(there)
     and not (distances[from] is some(here) and here <= there + 1)
 }
 
 // No distance is too long, and none is missing.
-spec fn has_no_shortcut(home: House, walker: Thing, distances: Distances) -> Bool {
+spec fn has_no_shortcut(house: House, walker: Thing, distances: Distances) -> Bool {
   every from: Tile {
-    every direction: Direction { not is_shortcut(home, walker, distances, from, direction) }
+    every direction: Direction { not is_shortcut(house, walker, distances, from, direction) }
   }
 }
 
 // Takes shortcuts until there are none left.
-fn measure(home: House, walker: Thing, goal: Tile) -> Distances {
-  claim leads_to(home, walker, goal, result) and has_no_shortcut(home, walker, result)
+fn measure(house: House, walker: Thing, goal: Tile) -> Distances {
+  claim leads_to(house, walker, goal, result) and has_no_shortcut(house, walker, result)
 
   var distances: Distances = [none; tile_count]
   distances[goal] = 0
@@ -59,11 +59,11 @@ fn measure(home: House, walker: Thing, goal: Tile) -> Distances {
     for from in 0..tile_count {
       invariant if is_settled {
         every done in 0..from {
-          every direction: Direction { not is_shortcut(home, walker, distances, done, direction) }
+          every direction: Direction { not is_shortcut(house, walker, distances, done, direction) }
         }
       }
 
-      if shorter_distance(home, walker, distances, from) is some(shorter) {
+      if shorter_distance(house, walker, distances, from) is some(shorter) {
         distances[from] = shorter
         is_settled = false
       }
@@ -73,19 +73,19 @@ fn measure(home: House, walker: Thing, goal: Tile) -> Distances {
   }
 }
 
-fn shorter_distance(home: House, walker: Thing, distances: Distances, from: Tile) -> Size? {
+fn shorter_distance(house: House, walker: Thing, distances: Distances, from: Tile) -> Size? {
   claim if result is some(shorter) {
     (if distances[from] is some(here) { shorter < here }) and any direction: Direction {
-      home.step(walker, from, direction) is some(next)
+      house.step(walker, from, direction) is some(next)
         and distances[next] is some(there)
         and there < shorter
     }
   } else {
-    every direction: Direction { not is_shortcut(home, walker, distances, from, direction) }
+    every direction: Direction { not is_shortcut(house, walker, distances, from, direction) }
   }
 
   for direction in Direction.all {
-    next = home.step(walker, from, direction) else continue
+    next = house.step(walker, from, direction) else continue
     there = distances[next] else continue
     if not (distances[from] is some(here) and here <= there + 1) { return there + 1 }
   }
@@ -94,45 +94,45 @@ fn shorter_distance(home: House, walker: Thing, distances: Distances, from: Tile
 }
 
 proof fn distance_is_exact(
-  home: House,
+  house: House,
   walker: Thing,
   goal: Tile,
   distances: Distances,
   from: Tile,
   steps: Size,
 ) {
-  require leads_to(home, walker, goal, distances) and has_no_shortcut(home, walker, distances)
-  claim can_walk(home, walker, from, goal, steps)
+  require leads_to(house, walker, goal, distances) and has_no_shortcut(house, walker, distances)
+  claim can_walk(house, walker, from, goal, steps)
     == (distances[from] is some(least) and least <= steps)
   decreases steps
 
   if steps > 0 {
     prove every next: Tile {
-      can_walk(home, walker, next, goal, steps - 1)
+      can_walk(house, walker, next, goal, steps - 1)
         == (distances[next] is some(least) and least <= steps - 1)
     } by {
-      distance_is_exact(home, walker, goal, distances, next, steps - 1)
+      distance_is_exact(house, walker, goal, distances, next, steps - 1)
     }
   }
 }
 
 // A house, with the distances for every walker and every goal worked out in advance.
-pub type Routes { pub readonly home: House, tables: List<List<Distances>> }
+pub type Routes { pub readonly house: House, tables: List<List<Distances>> }
   claim @tables.size == Thing.all.size and every by_goal in @tables { by_goal.size == tile_count }
   claim every walker: Thing {
     every goal: Tile {
-      leads_to(@home, walker, goal, @tables[Int(walker)][goal])
-        and has_no_shortcut(@home, walker, @tables[Int(walker)][goal])
+      leads_to(@house, walker, goal, @tables[Int(walker)][goal])
+        and has_no_shortcut(@house, walker, @tables[Int(walker)][goal])
     }
   }
 
-pub fn Routes.new(home: House) -> Routes {
-  claim result.home == home
+pub fn Routes.new(house: House) -> Routes {
+  claim result.house == house
 
   Routes {
-    home,
+    house,
     tables: Thing.all.map(
-      walker => List.filled_by(tile_count, goal => measure(home, walker, goal))
+      walker => List.filled_by(tile_count, goal => measure(house, walker, goal))
     ),
   }
 }
@@ -140,9 +140,9 @@ pub fn Routes.new(home: House) -> Routes {
 // The fewest steps that take the walker to the goal, or none if no number of steps does.
 pub fn Routes.distance(self, walker: Thing, from: Tile, goal: Tile) -> Size? {
   claim every steps: Size {
-    can_walk(@home, walker, from, goal, steps) == (result is some(least) and least <= steps)
+    can_walk(@house, walker, from, goal, steps) == (result is some(least) and least <= steps)
   } by {
-    distance_is_exact(@home, walker, goal, @tables[Int(walker)][goal], from, steps)
+    distance_is_exact(@house, walker, goal, @tables[Int(walker)][goal], from, steps)
   }
 
   @tables[Int(walker)][goal][from]
@@ -152,21 +152,21 @@ pub fn Routes.distance(self, walker: Thing, from: Tile, goal: Tile) -> Size? {
 pub fn Routes.step_toward(self, walker: Thing, from: Tile, goal: Tile) -> Tile {
   claim if @distance(walker, from, goal) is some(steps) and steps > 0 {
     @distance(walker, result, goal) == steps - 1
-      and any direction: Direction { @home.step(walker, from, direction) == result }
+      and any direction: Direction { @house.step(walker, from, direction) == result }
   } else {
     result == from
   }
 
   // Of the steps that bring it nearer, it takes the first of up, right, down and left.
   claim every direction: Direction {
-    if @home.step(walker, from, direction) is some(next) and @is_nearer(walker, next, from, goal) {
+    if @house.step(walker, from, direction) is some(next) and @is_nearer(walker, next, from, goal) {
       preference(from, result) <= preference(from, next)
     }
   }
 
   steps = @distance(walker, from, goal) else return from
   for direction in Direction.all {
-    next = @home.step(walker, from, direction) else continue
+    next = @house.step(walker, from, direction) else continue
     if @distance(walker, next, goal) is some(left) and left < steps { return next }
   }
 

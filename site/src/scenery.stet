@@ -4,22 +4,22 @@ import ./geometry { center_of, tile_size }
 import ./house { Edge, House, Room, Square, column_of, row_of }
 
 // The drawing's bounds, with room for the roof and the outer walls.
-pub fn view_box(home: House) -> Text {
-  "-26 -146 {home.columns * tile_size + 52} {home.rows * tile_size + 162}"
+pub fn view_box(house: House) -> Text {
+  "-26 -146 {house.columns * tile_size + 52} {house.rows * tile_size + 162}"
 }
 
-pub view Scenery(home: House) {
+pub view Scenery(house: House) {
   <g class="scenery">
-    <Roof width={home.columns * tile_size}/>
-    <BackWall home={home}/>
-    for tile, square in home.squares key tile {
+    <Roof width={house.columns * tile_size}/>
+    <BackWall house={house}/>
+    for tile, square in house.squares key tile {
       if square.ground == :outdoors { continue }
       <g class="square" transform="translate({center_of(tile).svg()})">
         <Floor square={square} is_shaded={(column_of(tile) + row_of(tile)) % 2 == 0}/>
-        if tile == home.doormat { <g class="doormat"><Doormat/></g> }
+        if tile == house.doormat { <g class="doormat"><Doormat/></g> }
       </g>
     }
-    <Walls home={home}/>
+    <Walls house={house}/>
   </g>
 }
 
@@ -31,13 +31,13 @@ view Roof(width: Int) {
   </g>
 }
 
-view BackWall(home: House) {
-  for column in 0..home.columns {
-    room = home.squares[column].room
+view BackWall(house: House) {
+  for column in 0..house.columns {
+    room = house.squares[column].room
     <g class="in-{room.name}" transform="translate({column * tile_size} 0)">
       <rect class="wallpaper" y="-84" width="100.5" height="84"/>
       <rect y="-9" width="100.5" height="9" fill="#fffaf0" stroke="none"/>
-      if column == home.doormat {
+      if column == house.doormat {
         <FrontDoor/>
       } else if column % 2 == 0 {
         <WindowPane/>
@@ -87,17 +87,17 @@ view Floor(square: Square, is_shaded: Bool) {
   </g>
 }
 
-view Walls(home: House) {
-  for tile, square in home.squares key tile {
+view Walls(house: House) {
+  for tile, square in house.squares key tile {
     <g class="edges" transform="translate({center_of(tile).svg()})">
-      if column_of(tile) < home.columns - 1 {
+      if column_of(tile) < house.columns - 1 {
         <g class="right" transform="rotate(-90)"><Partition edge={square.right}/></g>
       }
-      if row_of(tile) < home.rows - 1 { <g class="below"><Partition edge={square.below}/></g> }
+      if row_of(tile) < house.rows - 1 { <g class="below"><Partition edge={square.below}/></g> }
     </g>
   }
-  <path d="M0 0H{home.columns * tile_size}"/>
-  <path class="wall" d="M-3-80V{home.rows * tile_size + 3}H{home.columns * tile_size + 3}V-80"/>
+  <path d="M0 0H{house.columns * tile_size}"/>
+  <path class="wall" d="M-3-80V{house.rows * tile_size + 3}H{house.columns * tile_size + 3}V-80"/>
 }
 
 // This is drawn along the bottom of a tile.

@@ -58,7 +58,7 @@ pub fn Search.explore(edit self, budget: Size) -> Outlook {
   // It only gives up when it has spent all that it was given.
   claim if result == :unknown { @explored == old @explored + budget }
 
-  if @visits[0].position.is_won(@routes.home) { return :wins_by([]) }
+  if @visits[0].position.is_won(@routes.house) { return :wins_by([]) }
   for spent in 0..budget {
     invariant @explored == old @explored + spent
     invariant identical(@routes, old @routes) and identical(@start(), old @start())
@@ -90,14 +90,14 @@ pub fn Search.explore(edit self, budget: Size) -> Outlook {
 
 // Tries each move from the first position that isn't explored, and returns one that wins.
 fn Search.explore_next(edit self) -> Size? {
-  proved require not @start().is_won(@routes.home)
+  proved require not @start().is_won(@routes.house)
   claim identical(@routes, old @routes)
     and identical(@start(), old @start())
     and @explored == old @explored
   claim if result is some(index) {
     can_reverse(@routes, @visits[@explored].position, index)
       and @visits[@explored].position.after(@routes, index) returns _
-      and @visits[@explored].position.after(@routes, index).is_won(@routes.home)
+      and @visits[@explored].position.after(@routes, index).is_won(@routes.house)
   } else {
     is_explored(@routes, @visits, @explored, @visits[@explored].position.chart.arrows.size)
   }
@@ -106,7 +106,7 @@ fn Search.explore_next(edit self) -> Size? {
     invariant is_explored(@routes, @visits, @explored, index)
 
     position = @visits[@explored].position.after(@routes, index)
-    if position.is_won(@routes.home) { return index }
+    if position.is_won(@routes.house) { return index }
     @note(Visit { position, parent: @explored, index, reversals: @visits[@explored].reversals + 1 })
   }
 

@@ -2,7 +2,7 @@ import random { Rng }
 
 import ./blueprint { build }
 import ./chart { Arrow, Chart }
-import ./homes
+import ./homes { Home }
 import ./house { House, Tile }
 import ./levels { term }
 import ./places { Place, Places }
@@ -29,7 +29,7 @@ expect outlook("homework d1, dog f1, vacuum a2, sock f2", 100) == :dead_end
 // Tries every sequence of moves, and remembers nothing.
 fn can_win_within(position: Position, reversals: Int) -> Bool {
   if reversals < 0 { return false }
-  if position.is_won(hall.home) { return true }
+  if position.is_won(hall.house) { return true }
   for index in 0..position.chart.arrows.size {
     if can_win_within(position.after(hall, index), reversals - 1) { return true }
   }
@@ -51,7 +51,7 @@ test "a solution wins, and trying everything finds none shorter" (tiles: [HallTi
 
   expect not can_win_within(position, moves.size - 1)
   for index in moves { position = position.after(hall, index) }
-  expect position.is_won(hall.home)
+  expect position.is_won(hall.house)
 }
 
 // The fewest reversals that win, up to a limit. It has no fingerprints, and only forgets a position
@@ -59,7 +59,7 @@ test "a solution wins, and trying everything finds none shorter" (tiles: [HallTi
 fn fewest_by_layers(routes: Routes, start: Position, limit: Size) -> Size? {
   var layer: List<Position> = [start]
   for reversals in 0..=limit {
-    if layer.any(position => position.is_won(routes.home)) { return reversals }
+    if layer.any(position => position.is_won(routes.house)) { return reversals }
     if reversals == limit { break }
     var next = Map<(List<Arrow>, List<Place?>), Position>()
     for position in layer {
@@ -78,15 +78,15 @@ fn fewest_by_layers(routes: Routes, start: Position, limit: Size) -> Size? {
 test "a search without fingerprints finds each level's par too" {
   set_time_limit(120s)
   level = term[each(0..term.size)]
-  expect fewest_by_layers(Routes(level.home), level.start, level.par) == level.par
+  expect fewest_by_layers(Routes(level.home.house()), level.start, level.par) == level.par
 }
 
 // Anything from two things to all eight, on any tiles that aren't furnished, with up to five
 // arrows.
-fn random_start(edit rng: Rng, home: House) -> Position {
+fn random_start(edit rng: Rng, house: House) -> Position {
   cast = [Thing.homework] + rng.sample(Thing.all[1..], 1 + rng.below(7))
   var free = List<Tile>(), places = Places(), chart = Chart()
-  for tile, square in home.squares {
+  for tile, square in house.squares {
     if square.ground is :clear | :puddle { free.push(tile) }
   }
 
@@ -100,13 +100,13 @@ fn random_start(edit rng: Rng, home: House) -> Position {
 }
 
 const real_routes =
-  [homes.bungalow, homes.cat_house, homes.flooded_house, homes.manor].map(home => Routes(home))
+  [Home.bungalow, Home.cat_house, Home.flooded_house, Home.manor].map(it => Routes(it.house()))
 
 test "among walls, flaps and puddles, a search in slices agrees with a plain one" (seed: u32) {
   set_time_limit(120s)
   var rng = random.new(seed)
   routes = real_routes[rng.below(real_routes.size)]
-  var position = random_start(edit rng, routes.home)
+  var position = random_start(edit rng, routes.house)
   fewest = fewest_by_layers(routes, position, 4)
 
   // No more than 156 positions are under four moves away, so this is enough to find any such win.
@@ -123,5 +123,5 @@ test "among walls, flaps and puddles, a search in slices agrees with a plain one
 
   expect fewest == if moves.size <= 4 { moves.size } else { none }
   for index in moves { position = position.after(routes, index) }
-  expect position.is_won(routes.home)
+  expect position.is_won(routes.house)
 }

@@ -12,19 +12,20 @@ import ./things { Thing }
 import ./trails { FirstStep, Trail }
 
 pub view Stage() {
+  live house = game.level.home.house()
   live shown = motion.moving_poses else poses_for(game.current.position.places)
   live is_waiting = motion.moving_poses is none and not game.is_won
   live trails: List<Pursuit> = if @is_waiting { game.previewed_chases } else { [] }
 
-  <svg class="stage" viewBox={view_box(game.level.home)} role="img" aria-label="The house">
-    <Scenery home={game.level.home}/>
+  <svg class="stage" viewBox={view_box(@house)} role="img" aria-label="The house">
+    <Scenery house={@house}/>
     for pursuit in @trails { <Trail pursuit={pursuit}/> }
     for pose in @shown.sorted_by(pose => pose.depth) {
       <Actor pose={pose} mood={mood_of(game.previewed_chases, pose.thing)}/>
     }
     for pursuit in @trails { <FirstStep pursuit={pursuit}/> }
     for burst in motion.bursts { <Exclamation burst={burst}/> }
-    if game.is_won { <Confetti at={center_of(game.level.home.doormat)}/> }
+    if game.is_won { <Confetti at={center_of(@house.doormat)}/> }
   </svg>
 }
 

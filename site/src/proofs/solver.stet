@@ -14,7 +14,7 @@ spec fn is_tree(routes: Routes, visits: [Visit]) -> Bool {
 // A winning position is never kept, since the search ends there.
 spec fn follows(routes: Routes, parent: Visit, visit: Visit) -> Bool {
   visit.reversals == parent.reversals + 1
-    and not visit.position.is_won(routes.home)
+    and not visit.position.is_won(routes.house)
     and can_reverse(routes, parent.position, visit.index)
     and parent.position.after(routes, visit.index) returns _
     and identical(parent.position.after(routes, visit.index), visit.position)
