@@ -15,7 +15,7 @@ pub view Chalkboard() {
     "The homework is handed in."
   } else if game.considered is some(index) {
     position = game.current.position
-    forecast(events_between(position.places, position.after(game.ways, index).places))
+    forecast(events_between(position.places, position.after(game.routes, index).places))
   } else {
     hints.advice else "Pick an arrow to turn it around."
   }

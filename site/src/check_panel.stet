@@ -1,4 +1,4 @@
-// The maker's Check button, its verdict, and what can be done with a puzzle that has a par and a
+// The maker's Check button, its finding, and what can be done with a puzzle that has a par and a
 // title.
 import icons { Icon }
 
@@ -15,7 +15,7 @@ var finding: Finding? = none
 live layout = draft.puzzle.layout
 
 // Every edit but to the title changes the layout, whether it's made here, undone or in another tab.
-task drop_verdict {
+task drop_finding {
   restart on @layout
 
   run_check.stop()

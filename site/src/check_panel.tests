@@ -30,7 +30,7 @@ test "Check gives the par, and a puzzle that can't be won can't be used" {
   expect run_check(tab) == "This puzzle can't be won." and usable_buttons(tab).is_empty()
 }
 
-test "the verdict outlasts a new title and a refusal, and no other edit" {
+test "the finding outlasts a new title and a refusal, and no other edit" {
   set_time_limit(120s)
   tab = open_tab("/")
   open_draft(tab, "Circle", circle())
@@ -70,7 +70,7 @@ test "a circle is played as a level is, and can't be checked while a thing is wa
   expect tab.is_enabled("Check")
 }
 
-test "an edit stops a check, and no verdict comes later" {
+test "an edit stops a check, and no finding comes later" {
   set_time_limit(120s)
   tab = open_tab("/")
   open_draft(tab, "Too big", full_house(homework: "f4"))

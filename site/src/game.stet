@@ -22,14 +22,14 @@ pub var considered: Size? = none
 pub var shows_verdict = false
 
 pub live level = @current.level
-pub live ways = @current.routes
+pub live routes = @current.routes
 pub live is_won = @current.is_won()
 pub live can_undo = @history.can_undo()
 pub live can_redo = @history.can_redo()
-pub live chases = pursuits_in(@ways, @current.position)
+pub live chases = pursuits_in(@routes, @current.position)
 
 pub live previewed_chases = if @considered is some(index) {
-  pursuits_if_reversed(@ways, @current.position, index)
+  pursuits_if_reversed(@routes, @current.position, index)
 } else {
   @chases
 }
@@ -61,7 +61,7 @@ pub fn open_level(chosen: Level) {
 
 pub fn reverse_arrow(index: Size) {
   next = @current.after(index) else return
-  motion.play_move(@current.position.places, stages_of_move(@ways, @current.position, index))
+  motion.play_move(@current.position.places, stages_of_move(@routes, @current.position, index))
   @history.record(@current)
   switch_to(next)
   progress.record_if_won(@current)

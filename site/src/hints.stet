@@ -7,11 +7,11 @@ const brief_slices = 10
 // Each of these is tied to a revision of the game, so neither outlives the position that it's
 // about.
 var asked_at: Int? = none
-var finding: (Int, Outlook)? = none
+var last_outlook: (Int, Outlook)? = none
 
 live is_asked = @asked_at == game.revision
 
-live outlook: Outlook? = if @finding is some((revision, found)) and revision == game.revision {
+live outlook: Outlook? = if @last_outlook is some((revision, found)) and revision == game.revision {
   found
 } else {
   none
@@ -41,15 +41,15 @@ pub fn ask() {
 task look_ahead {
   restart on game.revision, @is_asked
 
-  var search = Search(game.ways, game.current.position)
+  var search = Search(game.routes, game.current.position)
   slices = if @is_asked { long_slices } else { brief_slices }
   for _ in 0..slices {
     await sleep(1ms)
     found = search.explore(positions_per_slice)
     if found == :unknown { continue }
-    @finding = (game.revision, found)
+    @last_outlook = (game.revision, found)
     return
   }
 
-  if @is_asked { @finding = (game.revision, :unknown) }
+  if @is_asked { @last_outlook = (game.revision, :unknown) }
 }
