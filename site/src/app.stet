@@ -23,6 +23,7 @@ import ./shelf
 import ./sound
 import ./sprites { Portrait }
 import ./stage { Stage }
+import ./term { date_of, level_after }
 import ./verdict { Verdict }
 import ./warning { SaveWarning }
 
@@ -56,7 +57,7 @@ fn go_to_next_level() {
   game.dismiss_verdict()
   if game.level.origin is :quiz(_) {
     screens.take_quiz()
-  } else if game.level.following() is some(level) {
+  } else if level_after(game.level) is some(level) {
     screens.play(level)
   } else {
     screens.show_overlay(:report)
@@ -91,7 +92,7 @@ view Game() {
   <div class="scene">
     <hgroup>
       <h2>
-        if game.level.date() is some(date) { <span class="date">{date}</span> " " }
+        if date_of(game.level) is some(date) { <span class="date">{date}</span> " " }
         if game.level.origin is :homemade(_) { <span class="date">"Homemade"</span> " " }
         <span class="title">{game.level.title}</span>
       </h2>

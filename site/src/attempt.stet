@@ -1,6 +1,6 @@
 // One try at a level: where things stand, and how they got that way.
 import ./events { Event, events_between, opening_events }
-import ./levels { Level }
+import ./level { Level }
 import ./plays { played, wins }
 import ./position { Position }
 import ./routes { Routes }

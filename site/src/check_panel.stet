@@ -5,7 +5,7 @@ import icons { Icon }
 import ./checking { Finding, examine }
 import ./draft
 import ./layout { Layout }
-import ./levels { Level, homemade }
+import ./level { Level, homemade }
 import ./screens
 import ./sharing { CopyLink, Keep }
 import ./titles { title_refusal }

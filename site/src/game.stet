@@ -4,7 +4,7 @@ import extra/undo
 import ./attempt { Attempt }
 import ./events { stages_of_move }
 import ./keeper
-import ./levels { Level }
+import ./level { Level }
 import ./motion
 import ./progress
 import ./pursuits { pursuits_if_reversed, pursuits_in }

@@ -5,9 +5,9 @@ import test_tabs { css, open_tab, wait }
 import ./blueprint { tile_named }
 import ./grades { Marks }
 import ./helpers { choose_level, drawn_on, is_drawn_swallowed, reverse_arrows, tally }
-import ./levels { term }
 import ./position { Position }
 import ./routes { Routes }
+import ./term { term }
 
 with test_tabs
 

@@ -2,7 +2,7 @@
 import json { Json }
 
 import ./attempt { Attempt }
-import ./levels { term }
+import ./term { day_of_term, term }
 
 pub table Grade | mark: Str | remark: Str {
   top           | "A+"      | "Flawless. I have questions about your home life."
@@ -39,7 +39,7 @@ pub fn counts(attempt: Attempt) -> Bool {
       and attempt.level.origin is :term
       and any level in term { level.title == attempt.level.title })
 
-  attempt.is_won() and attempt.level.day_of_term() is not none
+  attempt.is_won() and day_of_term(attempt.level) is not none
 }
 
 pub fn Marks.record(edit self, attempt: Attempt) {

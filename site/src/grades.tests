@@ -1,4 +1,4 @@
-import ./levels { Level, numbered_quiz }
+import ./level { Level, numbered_quiz }
 
 expect [5, 6, 7, 9, 10].map(reversals => grade_for(reversals, 5))
   == [:top, :good, :fair, :fair, :pass]

@@ -2,7 +2,7 @@ import test_tabs { css, open_tab, wait }
 
 import ./examples { circle }
 import ./helpers { check_draft, choose_level, follow_hints, heading, reverse_arrows }
-import ./levels { term }
+import ./term { term }
 
 with test_tabs
 

@@ -9,7 +9,7 @@ import ./attempt { Attempt }
 import ./checking { Solved }
 import ./game
 import ./layout { Layout }
-import ./levels { Level }
+import ./level { Level }
 import ./puzzle_files
 import ./shelf
 import ./titles { NewTitle, new_title }

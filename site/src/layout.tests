@@ -1,8 +1,8 @@
 import ./blueprint { tile_named }
 import ./examples { circle, food_chain, full_house, layout_in, usual_excuse, with_eaten }
-import ./levels { term }
 import ./quiz { pop_quiz }
 import ./routes { Routes }
+import ./term { term }
 
 test "a copy of any level or quiz obeys the rules, and starts as it does" {
   level = (term + [pop_quiz(1), pop_quiz(2)])[each(0..term.size + 2)]

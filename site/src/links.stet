@@ -3,7 +3,7 @@ import bytes { Bytes }
 import codec
 
 import ./layout { Puzzle }
-import ./levels { Level }
+import ./level { Level }
 import ./quiz { QuizNumber }
 
 pub type Shared = quiz(QuizNumber) | homemade(Puzzle)

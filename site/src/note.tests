@@ -3,7 +3,7 @@ import test_tabs { css, open_tab }
 import ./events { opening_events }
 import ./examples { food_chain, usual_excuse, with_eaten }
 import ./helpers { check_draft, reverse_arrows, tally }
-import ./levels { term }
+import ./term { term }
 
 test "the note tells what has happened, and forgets what's undone" with test_tabs {
   tab = open_tab("/")

@@ -3,7 +3,7 @@ import storage
 
 import ./attempt { Attempt }
 import ./grades { Marks, counts }
-import ./levels { term }
+import ./term { term }
 
 live saved = storage.slot("marks", Marks(), shows_notice: false)
 pub live has_failed = @saved.has_failed

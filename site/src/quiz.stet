@@ -5,7 +5,7 @@ import random { Rng }
 import ./chart { Arrow, Chart }
 import ./homes { Home }
 import ./house { House, Tile }
-import ./levels { Level, numbered_quiz }
+import ./level { Level, numbered_quiz }
 import ./places { Places }
 import ./plays { is_shortest_win }
 import ./position { Position }

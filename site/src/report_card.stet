@@ -6,11 +6,11 @@ import ./game
 import ./grades { grade_for }
 import ./keeping { key_for }
 import ./layout { Puzzle }
-import ./levels { term, weekdays }
 import ./progress
 import ./screens
 import ./shelf
 import ./sprites { Portrait }
+import ./term { term, weekdays }
 import ./things { Thing }
 
 pub view ReportCard(on.close) {

@@ -6,7 +6,7 @@ import ./checking { examine }
 import ./draft
 import ./game
 import ./layout { Puzzle }
-import ./levels { Level, homemade }
+import ./level { Level, homemade }
 import ./links { read_code }
 import ./progress
 import ./quiz { last_quiz_number, pop_quiz }

@@ -1,8 +1,8 @@
 import random
 
 import ./chart { Chart }
-import ./levels { term }
 import ./setup { read_chart }
+import ./term { term }
 
 // Whether the middle of each arrow is clear of the seats and the other arrows.
 fn has_clear_pivots(seating: Seating) -> Bool {

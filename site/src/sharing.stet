@@ -4,7 +4,7 @@ import icons { Icon }
 import widgets/toasts
 
 import ./keeper
-import ./levels { Level }
+import ./level { Level }
 import ./links { shared_for, write_code }
 
 action copy_link(level: Level) {

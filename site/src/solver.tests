@@ -4,9 +4,9 @@ import ./blueprint { build }
 import ./chart { Arrow, Chart }
 import ./homes { Home }
 import ./house { House, Tile }
-import ./levels { term }
 import ./places { Place, Places }
 import ./setup { read_chart, read_places }
+import ./term { term }
 import ./things { Thing }
 
 const hall = Routes(build("""

@@ -1,77 +1,21 @@
 // Three school weeks of puzzles. The tests check each par with the solver.
-import ./checking { Solved }
-import ./homes { Home }
-import ./layout { Layout, Puzzle, layout_of }
+import ./level { Level, term_level }
 import ./position { Position }
 import ./setup { read_chart, read_places }
-import ./titles { Title }
-
-// A homemade puzzle can have any title, so a title alone doesn't say which level this is.
-pub type Origin = term | quiz(number: Int) | homemade(Solved)
-
-// `par` is the fewest reversals that win.
-pub type Level {
-  pub readonly title: Text,
-  pub readonly tip: Text,
-  pub readonly home: Home,
-  pub readonly start: Position,
-  pub readonly par: Size,
-  pub readonly origin: Origin = :term,
-}
-  claim if @origin is :homemade(solved) {
-    @home == solved.layout.home
-      and identical(@start, solved.start)
-      and @par == solved.par
-      and 1 <= @title.char_count() <= 40
-  }
-
-pub fn numbered_quiz(number: Int, home: Home, start: Position, par: Size) -> Level {
-  Level {
-    title: "Pop quiz no. {number}",
-    tip: "Surprise! This one was made up on the spot. It can be done, and it won't go on your report card.",
-    home,
-    start,
-    par,
-    origin: :quiz(number),
-  }
-}
-
-pub fn homemade(title: Title, solved: Solved) -> Level {
-  claim result.title == title and result.homemade_layout() == solved.layout
-
-  Level {
-    title,
-    tip: "Somebody set this one at home. It has been checked, and it can be done.",
-    home: solved.layout.home,
-    start: solved.start,
-    par: solved.par,
-    origin: :homemade(solved),
-  }
-}
-
-pub fn Level.homemade_layout(self) -> Layout? {
-  if @origin is :homemade(solved) { solved.layout } else { none }
-}
-
-pub fn Level.is_same_as(self, other: Level) -> Bool {
-  @title == other.title and @homemade_layout() == other.homemade_layout()
-}
 
 pub const weekdays: List<Text> = ["Monday", "Tuesday", "Wednesday", "Thursday", "Friday"]
 
-pub fn Level.day_of_term(self) -> Size? {
-  if @origin is :term { term.find_where(level => level.title == @title) } else { none }
+// This is none for a quiz or a homemade puzzle, whatever it's called.
+pub fn day_of_term(level: Level) -> Size? {
+  if level.origin is :term { term.find_where(it => it.title == level.title) } else { none }
 }
 
-pub fn Level.date(self) -> Text? {
-  day = try @day_of_term()
+pub fn date_of(level: Level) -> Text? {
+  day = try day_of_term(level)
   "Week {day / weekdays.size + 1}, {weekdays[day % weekdays.size]}"
 }
 
-pub fn Level.following(self) -> Level? { term.get((try @day_of_term()) + 1) }
-
-// A copy of the level's start, for the maker.
-pub fn Level.puzzle(self) -> Puzzle { Puzzle { title: @title, layout: layout_of(@home, @start) } }
+pub fn level_after(level: Level) -> Level? { term.get((try day_of_term(level)) + 1) }
 
 // The chart seats things clockwise, in the order that `places` gives them.
 fn start(places: Str, more_arrows: [Str]) -> Position {
@@ -80,35 +24,35 @@ fn start(places: Str, more_arrows: [Str]) -> Position {
 }
 
 pub const term: List<Level> = [
-  Level {
+  term_level(
     title: "The usual excuse",
     tip: "The homework has to reach the doormat, where the dog is. Reverse arrow 1, and it will chase the dog. Then use arrow 2 to pass the time.",
     home: :cottage,
     start: start("homework b2, dog d1, sock d3, vacuum a3", []),
     par: 3,
-  },
-  Level {
+  ),
+  term_level(
     title: "Moving target",
     tip: "Homework has no interest in doors. It only crosses the mat if that's on the way to dinner.",
     home: :flat,
     start: start("homework a2, dog e1, vacuum c1, sock e2", ["vacuum > dog"]),
     par: 4,
-  },
-  Level {
+  ),
+  term_level(
     title: "Doggy bag",
     tip: "Being eaten is just another way to travel. Turn the arrow back, and the passenger pops out.",
     home: :cottage,
     start: start("homework d3, dog c3, vacuum b1, sock c1", ["vacuum > dog"]),
     par: 4,
-  },
-  Level {
+  ),
+  term_level(
     title: "Second helpings",
     tip: "With two meals on the menu, a thing goes for whichever is fewer steps away.",
     home: :cottage,
     start: start("dog b1, homework b3, vacuum d2, sock c1", ["vacuum > homework"]),
     par: 4,
-  },
-  Level {
+  ),
+  term_level(
     title: "Turducken",
     tip: "An eater can be eaten, lunch and all. Its lunch can still pop straight out onto the floor.",
     home: :flat,
@@ -116,8 +60,8 @@ pub const term: List<Level> = [
       "dog > sandwich", "vacuum > homework",
     ]),
     par: 5,
-  },
-  Level {
+  ),
+  term_level(
     title: "Enter the cat",
     tip: "It's a long walk from the far corner, and the cat has taken an interest in long division.",
     home: :bungalow,
@@ -125,22 +69,22 @@ pub const term: List<Level> = [
       "dog > vacuum", "cat > homework",
     ]),
     par: 5,
-  },
-  Level {
+  ),
+  term_level(
     title: "Who left the bath on?",
     tip: "Homework won't step in a puddle, and nor will the vacuum. Dogs and socks don't mind a bit.",
     home: :flooded_house,
     start: start("homework b2, dog a2, vacuum d2, sock c3", ["vacuum > dog"]),
     par: 5,
-  },
-  Level {
+  ),
+  term_level(
     title: "In a flap",
     tip: "Small things slip through cat flaps. The dog and the vacuum are too big, and ignore what they can't reach.",
     home: :cat_house,
     start: start("homework a3, dog a2, vacuum a1, sock c1", ["vacuum > dog"]),
     par: 5,
-  },
-  Level {
+  ),
+  term_level(
     title: "The duck ferry",
     tip: "The rubber duck is waterproof, and roomier than it looks. You may have to change boats.",
     home: :flooded_house,
@@ -148,8 +92,8 @@ pub const term: List<Level> = [
       "duck > homework", "vacuum > dog",
     ]),
     par: 6,
-  },
-  Level {
+  ),
+  term_level(
     title: "Pass the parcel",
     tip: "Everybody wants a turn with the homework. Only some of them are going your way.",
     home: :bungalow,
@@ -157,8 +101,8 @@ pub const term: List<Level> = [
       "dog > vacuum", "cat > homework",
     ]),
     par: 6,
-  },
-  Level {
+  ),
+  term_level(
     title: "Grandpa is peckish",
     tip: "He has lost his glasses, and one flat white thing is much like another.",
     home: :bungalow,
@@ -166,8 +110,8 @@ pub const term: List<Level> = [
       "grandpa > homework", "vacuum > sandwich", "dog > sock",
     ]),
     par: 7,
-  },
-  Level {
+  ),
+  term_level(
     title: "Special delivery",
     tip: "A big thing fits through a cat flap perfectly well, as long as it's inside a small one.",
     home: :cat_house,
@@ -175,8 +119,8 @@ pub const term: List<Level> = [
       "cat > homework", "cat > sock",
     ]),
     par: 7,
-  },
-  Level {
+  ),
+  term_level(
     title: "The long way round",
     tip: "A bigger house, with flaps and puddles. Everyone has their own idea of the shortest way.",
     home: :manor,
@@ -184,8 +128,8 @@ pub const term: List<Level> = [
       "cat > homework", "dog > sock",
     ]),
     par: 7,
-  },
-  Level {
+  ),
+  term_level(
     title: "Packed lunch",
     tip: "It's one long food chain. Pull on the far end, and see what moves.",
     home: :cat_house,
@@ -193,8 +137,8 @@ pub const term: List<Level> = [
       "cat > dog", "cat > sock", "vacuum > sandwich",
     ]),
     par: 8,
-  },
-  Level {
+  ),
+  term_level(
     title: "The final exam",
     tip: "The door is only three tiles away. How hard can it be?",
     home: :manor,
@@ -202,5 +146,5 @@ pub const term: List<Level> = [
       "grandpa > dog", "vacuum > homework", "grandpa > duck",
     ]),
     par: 9,
-  },
+  ),
 ]
