@@ -1,12 +1,10 @@
 // Puzzles that several files' tests share.
 import ./homes { Home }
 import ./layout { Layout, layout_of }
-import ./position { Position }
-import ./setup { read_chart, read_places }
+import ./setup { read_start }
 
 pub fn layout_in(home: Home, places: Str, more_arrows: [Str]) -> Layout {
-  usual: List<Str> = ["dog > homework", "vacuum > sock"]
-  layout_of(home, Position(read_chart((usual + more_arrows).join(",")), read_places(places)))
+  layout_of(home, read_start(places, more_arrows))
 }
 
 // The first level, whose par is 3, with the homework or the dog moved if need be.

@@ -10,17 +10,12 @@ import ./position { Position, same_positions_move_alike }
 import ./routes { Routes }
 import ./things { Thing }
 import ./titles { Title }
+import ./usual_start { regulars, usual_arrows }
 
 part proofs/layout
 
 pub const max_arrows = 9
 const max_depth_inside = Thing.all.size - 1
-pub const regulars: List<Thing> = [:homework, :dog, :vacuum, :sock]
-
-pub const usual_arrows: List<Arrow> = [
-  Arrow { eater: :dog, meal: :homework },
-  Arrow { eater: :vacuum, meal: :sock },
-]
 
 // A thing that's waiting is in the puzzle, but has no tile yet. One that's inside another is
 // already eaten. That's all there is to an arrow's switch, so no meal can have two of them on.

@@ -2,7 +2,7 @@
 // playing.
 import random { Rng }
 
-import ./chart { Arrow, Chart }
+import ./chart { Arrow }
 import ./homes { Home }
 import ./house { House, Tile }
 import ./level { Level, numbered_quiz }
@@ -12,6 +12,7 @@ import ./position { Position }
 import ./routes { Routes }
 import ./solver { solve }
 import ./things { Thing }
+import ./usual_start { guests, regulars, usual_chart }
 
 pub const last_quiz_number = 99_999
 
@@ -42,17 +43,15 @@ pub fn pop_quiz(number: Int) -> Level {
   }
 }
 
-// A guest joins the two usual arrows into one chain.
+// Arrow 1 is between the first two regulars, and arrow 2 between the others. A guest joins those
+// into one chain.
 fn deal(edit rng: Rng, house: House) -> Position {
-  guests = [Thing.cat, Thing.sandwich, Thing.duck, Thing.grandpa]
   guest = guests[rng.below(guests.size)]
-  left = rng.sample([Thing.homework, Thing.dog], 2)
-  right = rng.sample([Thing.vacuum, Thing.sock], 2)
+  left = rng.sample(regulars[..2], 2)
+  right = rng.sample(regulars[2..], 2)
   last_arrow = Arrow { eater: guest, meal: right[0] }
 
-  var chart = Chart()
-  _ = chart.add(Arrow { eater: :dog, meal: :homework })
-  _ = chart.add(Arrow { eater: :vacuum, meal: :sock })
+  var chart = usual_chart()
   _ = chart.add(Arrow { eater: guest, meal: left[1] })
   _ = chart.add(if rng.chance(0.5) { last_arrow } else { last_arrow.reversed() })
   Position(chart, scatter(edit rng, house, left + [guest] + right))

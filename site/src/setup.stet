@@ -2,18 +2,22 @@
 import ./blueprint { tile_named }
 import ./chart { Arrow, Chart }
 import ./places { Places }
+import ./position { Position }
 import ./things { Thing }
+import ./usual_start { usual_chart }
+
+// A start with the two usual arrows, and then these. The chalkboard seats things clockwise, in the
+// order that `places` gives them.
+pub fn read_start(places: Str, more_arrows: [Str]) -> Position {
+  var chart = usual_chart()
+  for entry in more_arrows { add_arrow(edit chart, entry) }
+  Position(chart, read_places(places))
+}
 
 // Reads a list such as "dog > homework, vacuum > sock".
 pub fn read_chart(text: Str) -> Chart {
   var chart = Chart()
-  for entry in text.split(',') {
-    [eater, ">", meal] = entry.words().list() else panic("expected an arrow")
-    if not chart.add(Arrow { eater: thing_named(eater), meal: thing_named(meal) }) {
-      panic("that arrow doesn't fit the chart")
-    }
-  }
-
+  for entry in text.split(',') { add_arrow(edit chart, entry) }
   chart
 }
 
@@ -26,6 +30,13 @@ pub fn read_places(text: Str) -> Places {
   }
 
   places
+}
+
+fn add_arrow(edit chart: Chart, entry: Str) {
+  [eater, ">", meal] = entry.words().list() else panic("expected an arrow")
+  if not chart.add(Arrow { eater: thing_named(eater), meal: thing_named(meal) }) {
+    panic("that arrow doesn't fit the chart")
+  }
 }
 
 fn thing_named(name: Str) -> Thing { Thing.from_name(name) else panic("no such thing") }
